@@ -1,0 +1,46 @@
+// The warehouse's floor: a grid of cells, each of which is open or blocked.
+
+pub const max_side = 512
+
+// x counts columns from the left, and y counts rows from the top.
+pub data Cell { x: u16, y: u16 }
+
+pub Cell is Shown {
+  fn text(self) -> Text { "{@x},{@y}" }
+}
+
+type Side = Int where 1 <= it <= max_side
+
+pub type Floor { width: Side, height: Side, open: List<Bool> } where open.size == width * height
+
+pub type InvalidFloor = bad_size | uneven_row(line: Int) | bad_character(line: Int)
+
+pub InvalidFloor is Shown {
+  fn text(self) -> LogLine {
+    match self {
+      :bad_size => "a floor needs 1 to {max_side} rows and 1 to {max_side} columns"
+      :uneven_row(line) => "line {line} of the floor isn't as long as the first"
+      :bad_character(line) => "line {line} of the floor has something other than . and #"
+    }
+  }
+}
+
+// Reads a drawing with a line for each row, in which `.` is open and `#` is blocked.
+pub fn parse(drawing: Str) -> Floor {
+  rows = drawing.lines()
+  height = Side.of(rows.size) else fail InvalidFloor.bad_size
+  width = Side.of(rows[0].size) else fail InvalidFloor.bad_size
+  var open = List<Bool>()
+  for y, row in rows {
+    if not row.bytes.all(mark => mark is '.' | '#') { fail InvalidFloor.bad_character(y + 1) }
+    if row.size != width { fail InvalidFloor.uneven_row(y + 1) }
+    for mark in row.bytes { open.push(mark == '.') }
+  }
+
+  Floor { width, height, open }
+}
+
+// A cell that's outside the grid isn't open.
+pub fn Floor.is_open(self, cell: Cell) -> Bool {
+  cell.x < @width and cell.y < @height and @open[Int(cell.y) * @width + cell.x]
+}

@@ -1,0 +1,22 @@
+expect parse_call("7 PARK fork-lift_2 3,65535")
+  == Call { tag: "7", command: :park("fork-lift_2", Cell { x: 3, y: 65535 }) }
+
+test "a line that isn't a call is rejected" {
+  line = each("", "7", "PARK ann 1,1", "7 park ann 1,1", "7 PARK ann", "7 PARK ann 1,1 now")
+  expect parse_call(line) is none
+}
+
+test "a cell is two unsigned numbers" {
+  cell = each("1", "1,", ",1", "1,2,3", "-1,2", "+1,2", "65536,0", "0,99999999999999999999")
+  expect parse_call("7 PARK ann {cell}") is none
+}
+
+test "tags and robots have short, plain names" {
+  expect parse_call("{"t".repeat(32)} PARK {"r".repeat(32)} 0,0") is not none
+
+  name = each("a".repeat(33), "*", "é", "a,b")
+  expect parse_call("{name} PARK ann 0,0") is none
+  expect parse_call("7 PARK {name} 0,0") is none
+}
+
+test "any bytes can be parsed without a panic" (line: List<u8>) { _ = parse_call(line) }
