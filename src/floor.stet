@@ -44,3 +44,11 @@ pub fn parse(drawing: Str) -> Floor {
 pub fn Floor.is_open(self, cell: Cell) -> Bool {
   cell.x < @width and cell.y < @height and @open[Int(cell.y) * @width + cell.x]
 }
+
+// Whether a robot can get from one cell to the other in a tick, by waiting or by crossing an edge.
+pub fn is_step(from: Cell, to: Cell) -> Bool { distance(from, to) <= 1 }
+
+// The number of moves between two cells if nothing is in the way.
+pub fn distance(from: Cell, to: Cell) -> Int {
+  (Int(from.x) - to.x).abs() + (Int(from.y) - to.y).abs()
+}

@@ -18,3 +18,9 @@ test "a floor has at most 512 cells on a side" {
   expect parse(".".repeat(513)) fails :bad_size
   expect parse(".\n".repeat(513)) fails :bad_size
 }
+
+test "a step is a wait or a move across an edge, and never a diagonal" {
+  here = Cell { x: 1, y: 1 }
+  there = Cell { x: u16(each(0..4)), y: u16(each(0..4)) }
+  expect is_step(here, there) == ["1,1", "0,1", "2,1", "1,0", "1,2"].has("{there}")
+}

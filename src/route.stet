@@ -1,0 +1,87 @@
+// A timed path, and the rule for when two of them can share the floor.
+import ./floor { Cell, Floor }
+
+pub type Tick = Int where 0 <= it <= 1 << 60
+
+// A robot is in `cells[i]` at tick `depart + i`. It's in the first cell until then, and stays in
+// the last one forever. So a parked robot has a route too, of just one cell.
+pub type Route { pub readonly depart: Tick, pub readonly cells: Frozen<List<Cell>> }
+  where cells.size >= 1
+
+pub fn Route.new(depart: Tick, take cells: List<Cell>) -> Route {
+  require cells.size >= 1
+
+  Route { depart, cells: Frozen.of(cells) }
+}
+
+pub fn Route.parked(cell: Cell) -> Route { Route.new(0, [cell]) }
+
+pub fn Route.origin(self) -> Cell { @cells[0] }
+pub fn Route.goal(self) -> Cell { @cells[@cells.size - 1] }
+pub fn Route.arrival(self) -> Int { @depart + @cells.size - 1 }
+
+// The first move is made between `depart` and the next tick, so at `depart` it may be under way.
+pub fn Route.has_started(self, now: Tick) -> Bool { now >= @depart }
+
+pub fn Route.at(self, tick: Int) -> Cell {
+  claim result == position(self, tick)
+
+  if tick <= @depart { return @origin() }
+  if tick >= @arrival() { return @goal() }
+  @cells[tick - @depart]
+}
+
+pub fn Route.is_drivable(self, ground: Floor) -> Bool {
+  @cells.all(cell => ground.is_open(cell))
+    and every i in 1..@cells.size { floor.is_step(@cells[i - 1], @cells[i]) }
+}
+
+pub spec fn position(route: Route, tick: Int) -> Cell {
+  route.cells[min(max(tick - route.depart, 0), route.cells.size - 1)]
+}
+
+// The robots aren't in one cell at `tick`, and don't swap cells on their way to the next. One whose
+// trip hasn't started by `now` also keeps its first cell, since the trip may yet be given back.
+pub spec fn are_apart_at(a: Route, b: Route, now: Int, tick: Int) -> Bool {
+  position(a, tick) != position(b, tick)
+    and not (position(a, tick) == position(b, tick + 1)
+      and position(b, tick) == position(a, tick + 1))
+    and (now >= a.depart or position(b, tick) != a.cells[0])
+    and (now >= b.depart or position(a, tick) != b.cells[0])
+}
+
+pub spec fn stay_apart(a: Route, b: Route, now: Int) -> Bool {
+  every tick: Int {
+    if tick >= now { are_apart_at(a, b, now, tick) }
+  }
+}
+
+// Whether two robots could get in each other's way, at `now` or at any later tick.
+pub fn conflict(a: Route, b: Route, now: Tick) -> Bool {
+  claim result == not stay_apart(a, b, now)
+
+  // Nothing changes while both stand still, so it's enough to look now and while either travels.
+  conflict_at(a, b, now, now)
+    or conflict_between(a, b, now, max(a.depart, now), a.arrival())
+    or conflict_between(a, b, now, max(b.depart, now), b.arrival())
+}
+
+fn conflict_between(a: Route, b: Route, now: Tick, first: Int, last: Int) -> Bool {
+  claim result == any tick in first..last + 1 { not are_apart_at(a, b, now, tick) }
+
+  for tick in first..last + 1 {
+    if conflict_at(a, b, now, tick) { return true }
+  }
+
+  false
+}
+
+fn conflict_at(a: Route, b: Route, now: Tick, tick: Int) -> Bool {
+  claim result == not are_apart_at(a, b, now, tick)
+
+  (a_cell, b_cell) = (a.at(tick), b.at(tick))
+  a_cell == b_cell
+    or (a_cell == b.at(tick + 1) and b_cell == a.at(tick + 1))
+    or (not a.has_started(now) and b_cell == a.origin())
+    or (not b.has_started(now) and a_cell == b.origin())
+}
