@@ -1,18 +1,119 @@
-// The robots, and the cells that are reserved for them.
+// The robots, and the routes that are reserved for them. Only this module can change those.
 import ./floor { Cell, Floor }
 import ./refusal { Refusal }
+import ./route { Route, Tick, position, stay_apart }
 
 pub const max_robots = 256
 
-pub type Fleet { floor: Frozen<Floor>, cells: Map<Text, Cell> = Map() }
+// It's cheap to copy, since the copy shares the floor and the routes' cells.
+pub type Fleet {
+  pub readonly floor: Frozen<Floor>,
+  pub readonly now: Tick = 0,
+  pub readonly routes: Map<Text, Route> = Map(),
+}
+  claim every a, a_route in @routes {
+    every b, b_route in @routes { a == b or stay_apart(a_route, b_route, @now) }
+  }
 
 pub fn Fleet.new(take floor: Floor) -> Fleet { Fleet { floor: Frozen.of(floor) } }
 
+// Whether the robot has a trip that it hasn't finished, or hasn't even started.
+pub fn Fleet.has_trip(self, robot: Str) -> Bool {
+  @routes.get(robot) is some(trip) and @now < trip.arrival()
+}
+
+// Whether the robot could follow `wanted` without getting in any other's way.
+fn Fleet.has_room_for(self, robot: Str, wanted: Route) -> Bool {
+  claim result == has_room(self, robot, wanted)
+
+  @routes.all((other, theirs) => other == robot or not route.conflict(wanted, theirs, @now))
+}
+
+spec fn has_room(fleet: Fleet, robot: Str, wanted: Route) -> Bool {
+  every other, theirs in fleet.routes { other == robot or stay_apart(wanted, theirs, fleet.now) }
+}
+
+// The robot's route is `reserved`, and nothing else has changed.
+pub spec fn only_reserves(before: Fleet, after: Fleet, robot: Str, reserved: Route) -> Bool {
+  after.now == before.now
+    and after.floor == before.floor
+    and after.routes.get(robot) == reserved
+    and every other: Text {
+      other == robot or after.routes.get(other) == before.routes.get(other)
+    }
+}
+
 // Puts a new robot on the floor.
 pub fn Fleet.park(edit self, robot: Str, cell: Cell) {
-  if @cells.has(robot) { fail Refusal.name_taken }
-  if @cells.size >= max_robots { fail Refusal.too_many_robots }
+  claim if succeeds { only_reserves(old self, self, robot, Route.parked(cell)) }
+  claim if (old @routes).has(robot) { fails }
+  claim if fails { identical(self, old self) }
+
+  if @routes.has(robot) { fail Refusal.name_taken }
+  if @routes.size >= max_robots { fail Refusal.too_many_robots }
   if not @floor.is_open(cell) { fail Refusal.not_floor }
-  if @cells.any((_, other) => other == cell) { fail Refusal.reserved }
-  @cells[robot] = cell
+  parked = Route.parked(cell)
+  if not @has_room_for(robot, parked) { fail Refusal.reserved }
+  @routes[robot] = parked
+}
+
+pub fn Fleet.advance(edit self, tick: Tick) {
+  claim succeeds == (tick >= old @now)
+  claim @now == max(tick, old @now) and identical(@routes, old @routes)
+
+  if tick < @now { fail Refusal.past_tick }
+  @now = tick
+}
+
+// A plan can go stale while it's being worked out: time may pass its departure, or another robot
+// may be given a cell that it needs.
+pub type Verdict = granted | late | spoiled
+
+// Checks a parked robot's plan against the reservations as they are now, and reserves it if it
+// fits.
+pub fn Fleet.grant(edit self, robot: Str, plan: Route) -> Verdict {
+  require not @has_trip(robot), @routes.get(robot)?.goal() == plan.origin()
+  require plan.is_drivable(@floor)
+
+  claim (result is :granted) == (plan.depart > old @now and has_room(old self, robot, plan))
+  claim if result is :granted { only_reserves(old self, self, robot, plan) }
+  claim if result is not :granted { identical(self, old self) }
+
+  if plan.has_started(@now) { return :late }
+  if not @has_room_for(robot, plan) { return :spoiled }
+  @routes[robot] = plan
+  :granted
+}
+
+// Drops a trip that hasn't started. There's no need to look at the other robots, since none of them
+// was allowed to plan through this one's cell.
+pub fn Fleet.give_back(edit self, robot: Str) {
+  spec booked = (old @routes).get(robot)
+
+  claim succeeds == (booked is some(unstarted) and old @now < unstarted.depart)
+  claim if succeeds {
+    booked is some(dropped)
+      and only_reserves(old self, self, robot, Route.parked(position(dropped, @now)))
+  }
+
+  claim if fails { identical(self, old self) }
+
+  trip = @routes.get(robot) else fail Refusal.unknown_robot
+  if not @has_trip(robot) { fail Refusal.no_trip }
+  if trip.has_started(@now) { fail Refusal.started }
+  parked = Route.parked(trip.origin())
+  prove every other, theirs in @routes { other == robot or stay_apart(parked, theirs, @now) } by {
+    if other != robot { route.staying_is_safe(trip, parked, theirs, @now) }
+  }
+
+  @routes[robot] = parked
+}
+
+// What the fleet's claim comes to, in terms of where its robots are.
+pub proof fn robots_never_collide(fleet: Fleet, a: Text, b: Text, tick: Int) {
+  require a != b, fleet.routes.has(a), fleet.routes.has(b), tick >= fleet.now
+
+  claim position(fleet.routes[a], tick) != position(fleet.routes[b], tick)
+  claim position(fleet.routes[a], tick + 1) != position(fleet.routes[b], tick)
+    or position(fleet.routes[b], tick + 1) != position(fleet.routes[a], tick)
 }

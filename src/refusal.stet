@@ -2,5 +2,9 @@
 pub type Refusal =
   | name_taken
   | too_many_robots
+  | unknown_robot
   | not_floor  // The cell is blocked, or outside the grid.
   | reserved   // Another robot has the cell, now or later.
+  | past_tick  // Time can't go back.
+  | no_trip    // The robot is parked, so there's nothing to give back.
+  | started    // The trip is under way, so it's too late to give it back.

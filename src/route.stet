@@ -85,3 +85,13 @@ fn conflict_at(a: Route, b: Route, now: Tick, tick: Int) -> Bool {
     or (not a.has_started(now) and b_cell == a.origin())
     or (not b.has_started(now) and a_cell == b.origin())
 }
+
+// A robot whose trip hasn't started is in nobody's way if it stays where it is instead.
+pub proof fn staying_is_safe(trip: Route, parked: Route, other: Route, now: Tick) {
+  require now < trip.depart, stay_apart(trip, other, now)
+  require parked.depart == 0, parked.cells.size == 1, parked.cells[0] == trip.cells[0]
+
+  claim stay_apart(parked, other, now)
+
+  prove are_apart_at(trip, other, now, now)
+}
