@@ -42,7 +42,16 @@ pub fn parse(drawing: Str) -> Floor {
 
 // A cell that's outside the grid isn't open.
 pub fn Floor.is_open(self, cell: Cell) -> Bool {
-  cell.x < @width and cell.y < @height and @open[Int(cell.y) * @width + cell.x]
+  cell.x < @width and cell.y < @height and @open[@index_of(cell)]
+}
+
+pub fn Floor.cell_count(self) -> Size { @open.size }
+
+// Numbers the grid's cells from 0, row by row.
+pub fn Floor.index_of(self, cell: Cell) -> Int { Int(cell.y) * @width + cell.x }
+
+pub fn Floor.cell_at(self, index: Int) -> Cell {
+  Cell { x: u16(index % @width), y: u16(index / @width) }
 }
 
 // Whether a robot can get from one cell to the other in a tick, by waiting or by crossing an edge.
