@@ -54,6 +54,14 @@ pub fn Floor.cell_at(self, index: Int) -> Cell {
   Cell { x: u16(index % @width), y: u16(index / @width) }
 }
 
+// The open cells that share an edge with this one.
+pub fn Floor.neighbors(self, cell: Cell) -> List<Cell> {
+  [(1, 0), (0, 1), (-1, 0), (0, -1)].filter_map(((right, down)) => {
+    next = Cell { x: try u16.of(right + cell.x), y: try u16.of(down + cell.y) }
+    if @is_open(next) { next } else { none }
+  })
+}
+
 // Whether a robot can get from one cell to the other in a tick, by waiting or by crossing an edge.
 pub fn is_step(from: Cell, to: Cell) -> Bool { distance(from, to) <= 1 }
 
