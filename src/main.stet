@@ -8,6 +8,7 @@ import net
 import shared_state
 import tasks
 import server/listener
+import ./dispatcher { Dispatcher }
 import ./fleet { Fleet }
 import ./floor
 import ./talk { Warehouse }
@@ -25,7 +26,7 @@ Options is cli.Cli { floor as "--floor" }
 fn main() {
   Options { listen: address, floor: file } = cli.read<Options>("warehouse")
   fleet = Fleet.new(floor.parse(io.read_text(file.path(), max_floor_file_size)))
-  with Warehouse = shared_state.new(fleet) {
+  with Warehouse = shared_state.new(Dispatcher(fleet)) {
     has_listened = listener.serve(
       address.host,
       address.port,

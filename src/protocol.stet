@@ -1,15 +1,21 @@
 // The lines that the controller and the server exchange. README.md describes them.
 import ./floor { Cell }
 import ./refusal { Refusal }
+import ./route { Route, Tick }
 
 const max_name_size = 32
+const max_tick = 1_000_000_000_000_000
 
-pub type Command = park(robot: Text, cell: Cell)
+pub type Command =
+  | park(robot: Text, cell: Cell)
+  | tick(Tick)
+  | trip(robot: Text, goal: Cell, not_before: Tick)
+  | release(robot: Text)
 
 // The controller chooses the tag, and finds it again on the reply.
 pub data Call { tag: Text, command: Command }
 
-pub type Answer = ok | refused(Refusal)
+pub type Answer = ok | refused(Refusal) | trip(robot: Text, Route)
 pub data Reply { tag: Text, answer: Answer }
 
 pub fn parse_call(line: [u8]) -> Call? {
@@ -21,6 +27,12 @@ pub fn parse_call(line: [u8]) -> Call? {
 fn parse_command(words: [Str]) -> Command? {
   match words {
     ["PARK", robot, cell] => :park(try parse_name(robot), try parse_cell(cell))
+    ["TICK", tick] => :tick(try parse_tick(tick))
+    ["TRIP", robot, goal] => :trip(try parse_name(robot), try parse_cell(goal), 0)
+    ["TRIP", robot, goal, tick] => {
+      :trip(try parse_name(robot), try parse_cell(goal), try parse_tick(tick))
+    }
+    ["RELEASE", robot] => :release(try parse_name(robot))
     else => none
   }
 }
@@ -37,9 +49,20 @@ fn parse_cell(word: Str) -> Cell? {
 
 fn parse_coordinate(digits: Str) -> u16? { u16.of(try digits.parse_digits(10)) }
 
+fn parse_tick(digits: Str) -> Tick? {
+  tick = try digits.parse_digits(10)
+  if tick <= max_tick { Tick(tick) } else { none }
+}
+
 pub fn Reply.line(self) -> Text {
   match @answer {
     :ok => "{@tag} OK\n"
     :refused(refusal) => "{@tag} ERR {refusal.name}\n"
+    :trip(robot, trip) => {
+      var line = "{@tag} TRIP {robot} {trip.depart}"
+      for cell in trip.cells { line.add(" {cell}") }
+
+      line + "\n"
+    }
   }
 }

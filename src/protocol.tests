@@ -11,6 +11,14 @@ test "a cell is two unsigned numbers" {
   expect parse_call("7 PARK ann {cell}") is none
 }
 
+test "a tick is a number from 0 to 10^15" {
+  expect parse_call("7 TICK 1000000000000000")?.command == :tick(1_000_000_000_000_000)
+
+  tick = each("-1", "1.5", "1000000000000001", "99999999999999999999")
+  expect parse_call("7 TICK {tick}") is none
+  expect parse_call("7 TRIP ann 0,0 {tick}") is none
+}
+
 test "tags and robots have short, plain names" {
   expect parse_call("{"t".repeat(32)} PARK {"r".repeat(32)} 0,0") is not none
 

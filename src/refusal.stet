@@ -8,3 +8,6 @@ pub type Refusal =
   | past_tick  // Time can't go back.
   | no_trip    // The robot is parked, so there's nothing to give back.
   | started    // The trip is under way, so it's too late to give it back.
+  | busy       // The robot already has a search or a trip.
+  | no_path
+  | search_failed  // The search ran out of memory, or met a bug. The log says which.

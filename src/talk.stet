@@ -2,12 +2,12 @@
 import net
 import shared_state { SharedState }
 import server/listener
-import ./fleet { Fleet }
-import ./protocol { Answer, Command, Reply }
+import ./dispatcher { Dispatcher }
+import ./protocol
 
 const max_line_size = 256
 
-pub shared port Warehouse = SharedState<Fleet>
+pub shared port Warehouse = SharedState<Dispatcher>
 
 pub const options: listener.Options = listener.Options {
   max_connections: 1,  // The fleet has one controller.
@@ -22,17 +22,13 @@ pub fn handle_connection(edit connection: listener.Connection) {
 
     // A bad line closes the connection, since the client may be speaking some other protocol.
     call = protocol.parse_call(line) else return connection.send("* BYE bad_line\n")
-    connection.send(Reply { tag: call.tag, answer: run(call.command) }.line())
-  }
-}
+    replies = shared_state.change(Warehouse, (dispatcher, _) => {
+      dispatcher.handle(call)
+      dispatcher.take_replies()
+    })
 
-fn run(command: Command) -> Answer {
-  :park(robot, cell) = command
-  shared_state.change(Warehouse, (fleet, _) => fleet.park(robot, cell)) catch refusal {
-    return :refused(refusal)
+    for reply in replies { connection.send(reply.line()) }
   }
-
-  :ok
 }
 
 pub fn send_goodbye(socket: net.Conn, reason: listener.EndReason) {

@@ -1,0 +1,130 @@
+// Carries out the controller's calls, and follows each search from its call to its answer.
+//
+// Nothing here waits. A search works on a `Job`, which has a copy of the fleet, so it reserves
+// nothing until its plan comes back to `finish`.
+import ./fleet { Fleet, only_reserves }
+import ./floor { Cell }
+import ./protocol { Answer, Call, Reply }
+import ./refusal { Refusal }
+import ./route { Route, Tick }
+
+// A call for a trip that hasn't been answered yet.
+data Search {
+  serial: Int,  // Counts up, in the order of the calls.
+  tag: Text,
+  goal: Cell,
+  not_before: Tick,
+  lead: Int = 1,  // How many ticks ahead of the present the next attempt has to depart, at least.
+  is_running: Bool = false,
+}
+
+// The serial number tells a search from a later one for the same robot.
+pub data SearchId { robot: Text, serial: Int }
+
+// One attempt at a search.
+pub data Job { search: SearchId, fleet: Fleet, goal: Cell, earliest: Tick }
+
+pub type Dispatcher {
+  fleet: Fleet,
+  searches: Map<Text, Search> = Map(),  // by robot
+  next_serial: Int = 0,
+  outbox: List<Reply> = [],
+}
+
+pub fn Dispatcher.new(take fleet: Fleet) -> Dispatcher { Dispatcher { fleet } }
+
+// ## Calls
+
+pub fn Dispatcher.handle(edit self, call: Call) {
+  answer = @run(call) catch refusal { :refused(refusal) }
+  if answer is some(ready) { @reply(call.tag, ready) }
+}
+
+// Returns none if the answer has to wait for a search.
+fn Dispatcher.run(edit self, call: Call) -> Answer? {
+  match call.command {
+    :park(robot, cell) => @fleet.park(robot, cell)
+    :tick(tick) => @fleet.advance(tick)
+    :release(robot) => @fleet.give_back(robot)
+    :trip(robot, goal, not_before) => {
+      @open_search(call.tag, robot, goal, not_before)
+      return none
+    }
+  }
+
+  :ok
+}
+
+fn Dispatcher.open_search(edit self, tag: Str, robot: Str, goal: Cell, not_before: Tick) {
+  if not @fleet.routes.has(robot) { fail Refusal.unknown_robot }
+  if @searches.has(robot) or @fleet.has_trip(robot) { fail Refusal.busy }
+  if not @fleet.floor.is_open(goal) { fail Refusal.not_floor }
+  @searches[robot] = Search { serial: @next_serial, tag, goal, not_before }
+  @next_serial += 1
+}
+
+// ## Searches
+
+pub fn Dispatcher.is_open(self, id: SearchId) -> Bool {
+  @searches.get(id.robot)?.serial == id.serial
+}
+
+// Starts an attempt at the oldest search that's waiting for one.
+pub fn Dispatcher.next_job(edit self) -> Job? {
+  claim identical(@fleet, old @fleet)
+
+  waiting = @searches.entry_list().filter(entry => not entry.value.is_running)
+  MapEntry { key: robot, value: search } = try waiting.min_by(entry => entry.value.serial)
+  @searches[robot].is_running = true
+  Job {
+    search: SearchId { robot, serial: search.serial },
+    fleet: @fleet,
+    goal: search.goal,
+    earliest: max(search.not_before, @fleet.now + search.lead),
+  }
+}
+
+// Takes an attempt's result. If the plan has gone stale, the search waits for another attempt.
+pub fn Dispatcher.finish(edit self, id: SearchId, plan: Route?) {
+  // The only route that's ever reserved is the one that the controller is told of.
+  claim identical(@fleet, old @fleet)
+    or (plan is some(reserved)
+      and only_reserves(old @fleet, @fleet, id.robot, reserved)
+      and @outbox.last()
+        == Reply { tag: (old @searches)[id.robot].tag, answer: :trip(id.robot, reserved) })
+
+  if not @is_open(id) { return }
+  found = plan else return @close_search(id.robot, :refused(:no_path))
+  match @fleet.grant(id.robot, found) {
+    :granted => @close_search(id.robot, :trip(id.robot, found))
+    :spoiled => @searches[id.robot].is_running = false
+    :late => {
+      // If ticks came faster than a search could end, the same lead would be too short every time.
+      @searches[id.robot].lead *= 2
+      @searches[id.robot].is_running = false
+    }
+  }
+}
+
+// Answers a search whose attempt was stopped, since another would most likely be stopped too.
+pub fn Dispatcher.abandon(edit self, id: SearchId) {
+  claim identical(@fleet, old @fleet)
+
+  if @is_open(id) { @close_search(id.robot, :refused(:search_failed)) }
+}
+
+fn Dispatcher.close_search(edit self, robot: Str, take answer: Answer) {
+  search = @searches.swap_remove(robot) else panic("the search is open")
+  @reply(search.tag, answer)
+}
+
+// ## Replies
+
+fn Dispatcher.reply(edit self, tag: Str, take answer: Answer) {
+  @outbox.push(Reply { tag, answer })
+}
+
+pub fn Dispatcher.has_replies(self) -> Bool { not @outbox.is_empty() }
+
+// Returns the replies in the order that things happened, which is the order to send them in.
+pub fn Dispatcher.take_replies(edit self) -> List<Reply> { replace(edit @outbox, []) }

@@ -1,0 +1,81 @@
+// These tests play the searching tasks by hand, so they choose the order in which plans finish.
+import ./planner
+
+fn Dispatcher.replies(edit self) -> Text { @take_replies().map(reply => reply.line()).join("") }
+
+fn Dispatcher.call(edit self, line: Str) -> Text {
+  @handle(protocol.parse_call(line) else panic("that isn't a call"))
+  @replies()
+}
+
+fn Dispatcher.start(edit self) -> Job { @next_job() else panic("no search is waiting") }
+
+fn Dispatcher.complete(edit self, job: Job) -> Text {
+  @finish(job.search, planner.plan(job.fleet, job.search.robot, job.goal, job.earliest))
+  @replies()
+}
+
+// Two aisles that cross, with Ann at the left end of one and Bob at the top of the other.
+fn crossing() -> Dispatcher {
+  var dispatcher = Dispatcher(Fleet(floor.parse("#.#\n...\n#.#")))
+  expect dispatcher.call("1 PARK ann 0,1") + dispatcher.call("2 PARK bob 1,0") == "1 OK\n2 OK\n"
+  dispatcher
+}
+
+test "the plan that finishes first is granted, and the one it spoils is planned again" {
+  var dispatcher = crossing()
+  expect dispatcher.call("a TRIP ann 2,1") + dispatcher.call("b TRIP bob 1,2") == ""
+  anns = dispatcher.start()
+  bobs = dispatcher.start()
+  expect dispatcher.next_job() is none
+
+  expect dispatcher.complete(bobs) == "b TRIP bob 1 1,0 1,1 1,2\n"
+  expect dispatcher.complete(anns) == ""
+  expect dispatcher.complete(dispatcher.start()) == "a TRIP ann 2 0,1 1,1 2,1\n"
+}
+
+test "a robot that's parked during a search spoils a plan through its cell" {
+  var dispatcher = crossing()
+  expect dispatcher.call("a TRIP ann 2,1") == ""
+  job = dispatcher.start()
+  expect dispatcher.call("3 PARK cy 1,1") == "3 OK\n"
+  expect dispatcher.complete(job) == ""
+  expect dispatcher.complete(dispatcher.start()) == "a ERR no_path\n"
+}
+
+test "a search that's slower than the ticks plans further ahead, until it's in time" {
+  var dispatcher = crossing()
+  expect dispatcher.call("a TRIP ann 1,1") == ""
+  answers = [3, 6, 9].map(tick => {
+    job = dispatcher.start()
+    expect dispatcher.call("t TICK {tick}") == "t OK\n"
+    dispatcher.complete(job)
+  })
+
+  expect answers == ["", "", "a TRIP ann 10 0,1 1,1\n"]
+}
+
+test "a robot has one search or one trip at a time" {
+  var dispatcher = crossing()
+  expect dispatcher.call("a TRIP ann 1,1 5") == ""
+  expect dispatcher.call("b TRIP ann 2,1") == "b ERR busy\n"
+  expect dispatcher.complete(dispatcher.start()) == "a TRIP ann 5 0,1 1,1\n"
+  expect dispatcher.call("t TICK 5") + dispatcher.call("c TRIP ann 2,1") == "t OK\nc ERR busy\n"
+  expect dispatcher.call("t TICK 6") + dispatcher.call("d TRIP ann 2,1") == "t OK\n"
+  expect dispatcher.complete(dispatcher.start()) == "d TRIP ann 7 1,1 2,1\n"
+}
+
+test "a trip needs a known robot and an open goal" {
+  var dispatcher = crossing()
+  expect dispatcher.call("a TRIP cy 1,1") == "a ERR unknown_robot\n"
+  expect dispatcher.call("a TRIP ann {each("0,0", "3,1")}") == "a ERR not_floor\n"
+  expect dispatcher.next_job() is none
+}
+
+test "a search that's stopped is answered, and its robot can ask again" {
+  var dispatcher = crossing()
+  expect dispatcher.call("a TRIP ann 1,1") == ""
+  dispatcher.abandon(dispatcher.start().search)
+  expect dispatcher.replies() == "a ERR search_failed\n"
+  expect dispatcher.call("b TRIP ann 1,1") == ""
+}
