@@ -95,6 +95,8 @@ pub fn Dispatcher.finish(edit self, id: SearchId, plan: Route?) {
 
   if not @is_open(id) { return }
   found = plan else return @close_search(id.robot, :refused(:no_path))
+
+  // allow(slow-guard): checking that the plan is drivable costs far less than finding it did.
   match @fleet.grant(id.robot, found) {
     :granted => @close_search(id.robot, :trip(id.robot, found))
     :spoiled => @searches[id.robot].is_running = false

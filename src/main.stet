@@ -11,7 +11,9 @@ import server/listener
 import ./dispatcher { Dispatcher }
 import ./fleet { Fleet }
 import ./floor
-import ./talk { Warehouse }
+import ./searching
+import ./talk
+import ./warehouse { Warehouse }
 
 const max_floor_file_size = 1 << 20
 
@@ -34,6 +36,7 @@ fn main() {
       port => Console.line("listening on {address.line_with_port(port)}"),
       connection => talk.handle_connection(edit connection),
       talk.send_goodbye,
+      background: searching.run,
     )
     if not has_listened { tasks.quit(1) }
   }

@@ -25,6 +25,50 @@ test "a robot is parked on an open cell that nobody has" with scenarios {
   })
 }
 
+test "a trip is answered with a timed path, and can be given back until it starts" with scenarios {
+  with_server(corridor, () => {
+    expect send("1 PARK ann 0,0\n2 TRIP ann 2,1\n") == "1 OK\n2 TRIP ann 1 0,0 1,0 2,0 2,1\n"
+    expect send("3 PARK bob 2,1\n") == "3 ERR reserved\n"
+    expect send("4 RELEASE ann\n5 PARK bob 2,1\n") == "4 OK\n5 OK\n"
+    expect send("6 TRIP ann 2,1\n") == "6 ERR no_path\n"
+
+    expect send("7 TRIP ann 1,0 20\n") == "7 TRIP ann 20 0,0 1,0\n"
+    expect send("8 TICK 20\n9 RELEASE ann\n") == "8 OK\n9 ERR started\n"
+    expect send("10 TICK 19\n") == "10 ERR past_tick\n"
+  })
+}
+
+// `simulate` runs these many times, with the server's tasks in different orders.
+test "of two robots that ask to cross at once, one gives way" with scenarios {
+  with_server("#.#\n...\n#.#\n", () => {
+    expect send("1 PARK ann 0,1\n2 PARK bob 1,0\n") == "1 OK\n2 OK\n"
+    replies = simulate(only: [], () => send("a TRIP ann 2,1\nb TRIP bob 1,2\n"))
+    expect replies == "a TRIP ann 1 0,1 1,1 2,1\nb TRIP bob 2 1,0 1,1 1,2\n"
+      or replies == "b TRIP bob 1 1,0 1,1 1,2\na TRIP ann 2 0,1 1,1 2,1\n"
+  })
+}
+
+test "of three robots that ask for one cell at once, one gets it" with scenarios {
+  with_server(corridor, () => {
+    expect send("1 PARK a 0,0\n2 PARK b 4,0\n3 PARK c 2,1\n") == "1 OK\n2 OK\n3 OK\n"
+    replies = simulate(only: [], () => send("4 TRIP a 2,0\n5 TRIP b 2,0\n6 TRIP c 2,0\n"))
+    expect replies.lines().map(line => line[..1]).sorted() == ["4", "5", "6"]
+    expect replies.count("TRIP") == 1 and replies.count("ERR no_path") == 2
+  })
+}
+
+test "a trip never comes after the reply to the tick at which it departs" with scenarios {
+  with_server(corridor, () => {
+    expect send("1 PARK ann 0,0\n") == "1 OK\n"
+    replies = simulate(only: [], () => send("a TRIP ann 1,0\nt TICK 1\n"))
+    if replies.strip_prefix("t OK\n") is some(trip) {
+      expect trip == "a TRIP ann 2 0,0 1,0\n" or trip == "a TRIP ann 3 0,0 1,0\n"
+    } else {
+      expect replies == "a TRIP ann 1 0,0 1,0\nt OK\n"
+    }
+  })
+}
+
 test "a bad line closes the connection" with scenarios {
   with_server(corridor, () => {
     reply = write_bytes("controller", "{each("hello", "x".repeat(300))}\n1 PARK ann 0,0\n", 1s)

@@ -1,13 +1,11 @@
 // The controller's connection: it reads each call, and sends the replies.
 import net
-import shared_state { SharedState }
+import shared_state
 import server/listener
-import ./dispatcher { Dispatcher }
 import ./protocol
+import ./warehouse { Warehouse, updated }
 
 const max_line_size = 256
-
-pub shared port Warehouse = SharedState<Dispatcher>
 
 pub const options: listener.Options = listener.Options {
   max_connections: 1,  // The fleet has one controller.
@@ -17,17 +15,19 @@ pub const options: listener.Options = listener.Options {
 
 pub fn handle_connection(edit connection: listener.Connection) {
   loop {
+    replies = shared_state.change(Warehouse, (dispatcher, _) => dispatcher.take_replies())
+    for reply in replies { connection.send(reply.line()) }
+
     connection.mark_idle()
-    line = connection.read_line(max_line_size)
+    line = connection.read_line_or(
+      max_line_size,
+      updated,
+      () => shared_state.read(Warehouse, dispatcher => dispatcher.has_replies()),
+    ) else continue
 
     // A bad line closes the connection, since the client may be speaking some other protocol.
     call = protocol.parse_call(line) else return connection.send("* BYE bad_line\n")
-    replies = shared_state.change(Warehouse, (dispatcher, _) => {
-      dispatcher.handle(call)
-      dispatcher.take_replies()
-    })
-
-    for reply in replies { connection.send(reply.line()) }
+    warehouse.update(dispatcher => dispatcher.handle(call))
   }
 }
 

@@ -1,0 +1,29 @@
+// Runs the searches on helper threads, so that calls are still answered meanwhile.
+import cores
+import shared_state
+import tasks
+import ./dispatcher { Job }
+import ./planner
+import ./warehouse { Warehouse, updated }
+
+// Each search has its own timetable, so this bounds their memory. The others wait in line.
+const max_running = 8
+
+pub fn run() {
+  tasks.workers(
+    max_tasks: max_running,
+    () => updated.wait_for_item(
+      () => shared_state.change(Warehouse, (dispatcher, _) => dispatcher.next_job())
+    ),
+    job => tasks.isolated(() => attempt(job)) catch stop {
+      Log.line("the search for {job.search.robot} was stopped: {stop}")
+      warehouse.update(dispatcher => dispatcher.abandon(job.search))
+    },
+  )
+}
+
+fn attempt(job: Job) {
+  outcome = cores.compute(() => planner.plan(job.fleet, job.search.robot, job.goal, job.earliest))
+  plan = outcome else return  // The server is shutting down.
+  warehouse.update(dispatcher => dispatcher.finish(job.search, plan))
+}
