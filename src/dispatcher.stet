@@ -30,6 +30,13 @@ pub type Dispatcher {
   next_serial: Int = 0,
   outbox: List<Reply> = [],
 }
+  // A search that has been canceled or answered is never open again, whatever is asked later.
+  claim every method {
+    @next_serial >= old @next_serial and every id: SearchId {
+      if id.serial < old @next_serial and @is_open(id) { (old self).is_open(id) }
+    }
+  }
+  claim every _, search in @searches { search.serial < @next_serial }
 
 pub fn Dispatcher.new(take fleet: Fleet) -> Dispatcher { Dispatcher { fleet } }
 
@@ -45,6 +52,7 @@ fn Dispatcher.run(edit self, call: Call) -> Answer? {
   match call.command {
     :park(robot, cell) => @fleet.park(robot, cell)
     :tick(tick) => @fleet.advance(tick)
+    :cancel(robot) => @cancel(robot)
     :release(robot) => @fleet.give_back(robot)
     :trip(robot, goal, not_before) => {
       @open_search(call.tag, robot, goal, not_before)
@@ -61,6 +69,26 @@ fn Dispatcher.open_search(edit self, tag: Str, robot: Str, goal: Cell, not_befor
   if not @fleet.floor.is_open(goal) { fail Refusal.not_floor }
   @searches[robot] = Search { serial: @next_serial, tag, goal, not_before }
   @next_serial += 1
+}
+
+// An attempt that's still running may yet come to `finish`, which will ignore it.
+fn Dispatcher.cancel(edit self, robot: Str) {
+  claim succeeds == (old @searches).has(robot)
+  claim not @searches.has(robot) and identical(@fleet, old @fleet)
+
+  if not @searches.has(robot) {
+    fail if @fleet.routes.has(robot) { Refusal.no_search } else { Refusal.unknown_robot }
+  }
+
+  @close_search(robot, :refused(:canceled))
+}
+
+// Cancels the searches of a controller that has gone. Its trips stay, since robots may be on them.
+pub fn Dispatcher.hang_up(edit self) {
+  claim @searches.is_empty() and identical(@fleet, old @fleet)
+
+  @searches.clear()
+  @outbox.clear()
 }
 
 // ## Searches
@@ -86,6 +114,9 @@ pub fn Dispatcher.next_job(edit self) -> Job? {
 
 // Takes an attempt's result. If the plan has gone stale, the search waits for another attempt.
 pub fn Dispatcher.finish(edit self, id: SearchId, plan: Route?) {
+  // A search that was canceled leaves nothing behind.
+  claim if not (old self).is_open(id) { identical(self, old self) }
+
   // The only route that's ever reserved is the one that the controller is told of.
   claim identical(@fleet, old @fleet)
     or (plan is some(reserved)

@@ -79,3 +79,47 @@ test "a search that's stopped is answered, and its robot can ask again" {
   expect dispatcher.replies() == "a ERR search_failed\n"
   expect dispatcher.call("b TRIP ann 1,1") == ""
 }
+
+test "a canceled search reserves nothing, even if its plan comes in afterward" {
+  var dispatcher = crossing()
+  before = dispatcher.fleet
+  expect dispatcher.call("a TRIP ann 2,1") == ""
+  job = dispatcher.start()
+  expect dispatcher.call("c CANCEL ann") == "a ERR canceled\nc OK\n"
+  expect dispatcher.complete(job) == ""
+  expect dispatcher.fleet == before and dispatcher.next_job() is none
+}
+
+test "a canceled search's result isn't taken for that of the robot's next search" {
+  var dispatcher = crossing()
+  expect dispatcher.call("a TRIP ann 2,1") == ""
+  canceled = dispatcher.start()
+  expect dispatcher.call("c CANCEL ann") == "a ERR canceled\nc OK\n"
+  expect dispatcher.call("b TRIP ann 1,2") == ""
+  current = dispatcher.start()
+
+  dispatcher.abandon(canceled.search)
+  expect dispatcher.complete(canceled) == ""
+  expect dispatcher.complete(current) == "b TRIP ann 1 0,1 1,1 1,2\n"
+}
+
+test "a cancel that comes after the grant leaves the trip, which can then be given back" {
+  var dispatcher = crossing()
+  expect dispatcher.call("a TRIP ann 1,1") == ""
+  expect dispatcher.complete(dispatcher.start()) == "a TRIP ann 1 0,1 1,1\n"
+  expect dispatcher.call("c CANCEL ann") == "c ERR no_search\n"
+  expect dispatcher.call("c CANCEL cy") == "c ERR unknown_robot\n"
+  expect dispatcher.call("r RELEASE ann") == "r OK\n"
+}
+
+test "hanging up cancels the searches and drops unsent replies, but keeps the trips" {
+  var dispatcher = crossing()
+  expect dispatcher.call("a TRIP ann 2,1") + dispatcher.call("b TRIP bob 1,2") == ""
+  anns = dispatcher.start()
+  bobs = dispatcher.start()
+  dispatcher.finish(anns.search, planner.plan(anns.fleet, "ann", anns.goal, anns.earliest))
+
+  dispatcher.hang_up()
+  expect dispatcher.complete(bobs) == "" and dispatcher.next_job() is none
+  expect dispatcher.fleet.has_trip("ann") and not dispatcher.fleet.has_trip("bob")
+}

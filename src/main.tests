@@ -69,6 +69,28 @@ test "a trip never comes after the reply to the tick at which it departs" with s
   })
 }
 
+test "when a cancel races a search, the reservations agree with the replies" with scenarios {
+  with_server(corridor, () => {
+    expect send("1 PARK ann 0,0\n") == "1 OK\n"
+    replies = simulate(only: [], () => send("a TRIP ann 1,0\nc CANCEL ann\n"))
+    if replies == "a ERR canceled\nc OK\n" {
+      expect send("2 PARK bob 1,0\n") == "2 OK\n"
+    } else {
+      expect replies == "a TRIP ann 1 0,0 1,0\nc ERR no_search\n"
+      expect send("2 PARK bob 1,0\n") == "2 ERR reserved\n"
+    }
+  })
+}
+
+test "the next controller gets none of the last one's answers" with scenarios {
+  with_server(corridor, () => {
+    expect send("1 PARK ann 0,0\n") == "1 OK\n"
+    _ = simulate(only: [], () => send("a TRIP ann 1,0\ngoodbye\n"))
+    close("controller")
+    expect send("2 CANCEL ann\n") == "2 ERR no_search\n"
+  })
+}
+
 test "a bad line closes the connection" with scenarios {
   with_server(corridor, () => {
     reply = write_bytes("controller", "{each("hello", "x".repeat(300))}\n1 PARK ann 0,0\n", 1s)

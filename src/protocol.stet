@@ -10,6 +10,7 @@ pub type Command =
   | park(robot: Text, cell: Cell)
   | tick(Tick)
   | trip(robot: Text, goal: Cell, not_before: Tick)
+  | cancel(robot: Text)
   | release(robot: Text)
 
 // The controller chooses the tag, and finds it again on the reply.
@@ -32,6 +33,7 @@ fn parse_command(words: [Str]) -> Command? {
     ["TRIP", robot, goal, tick] => {
       :trip(try parse_name(robot), try parse_cell(goal), try parse_tick(tick))
     }
+    ["CANCEL", robot] => :cancel(try parse_name(robot))
     ["RELEASE", robot] => :release(try parse_name(robot))
     else => none
   }

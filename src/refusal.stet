@@ -10,4 +10,6 @@ pub type Refusal =
   | started    // The trip is under way, so it's too late to give it back.
   | busy       // The robot already has a search or a trip.
   | no_path
+  | canceled
+  | no_search      // There's nothing to cancel, perhaps because it has just been answered.
   | search_failed  // The search ran out of memory, or met a bug. The log says which.

@@ -2,7 +2,7 @@
 import cores
 import shared_state
 import tasks
-import ./dispatcher { Job }
+import ./dispatcher { Job, SearchId }
 import ./planner
 import ./warehouse { Warehouse, updated }
 
@@ -23,7 +23,16 @@ pub fn run() {
 }
 
 fn attempt(job: Job) {
-  outcome = cores.compute(() => planner.plan(job.fleet, job.search.robot, job.goal, job.earliest))
-  plan = outcome else return  // The server is shutting down.
+  outcome = tasks.cancel_when(
+    () => cores.compute(() => planner.plan(job.fleet, job.search.robot, job.goal, job.earliest)),
+    () => wait_until_closed(job.search),
+  )
+  plan = outcome else return  // The search was canceled, or the server is shutting down.
   warehouse.update(dispatcher => dispatcher.finish(job.search, plan))
+}
+
+fn wait_until_closed(search: SearchId) {
+  _ = updated.wait_until(
+    () => shared_state.read(Warehouse, dispatcher => not dispatcher.is_open(search))
+  )
 }

@@ -13,7 +13,13 @@ pub const options: listener.Options = listener.Options {
   shutdown_timeout: 4s,
 }
 
+// However the connection ends, even in a panic, its Session is dropped, and that runs the cleanup.
+unique type Session {} cleanup hang_up()
+
+fn hang_up() { warehouse.update(dispatcher => dispatcher.hang_up()) }
+
 pub fn handle_connection(edit connection: listener.Connection) {
+  _session = Session {}
   loop {
     replies = shared_state.change(Warehouse, (dispatcher, _) => dispatcher.take_replies())
     for reply in replies { connection.send(reply.line()) }
