@@ -8,6 +8,10 @@ import ./protocol { Answer, Call, Reply }
 import ./refusal { Refusal }
 import ./route { Route, Tick }
 
+// Quick searches could spoil a slow one forever. So once a search has been spoiled this often, no
+// later one starts an attempt until it's answered.
+const spoils_before_priority = 3
+
 // A call for a trip that hasn't been answered yet.
 data Search {
   serial: Int,  // Counts up, in the order of the calls.
@@ -15,6 +19,7 @@ data Search {
   goal: Cell,
   not_before: Tick,
   lead: Int = 1,  // How many ticks ahead of the present the next attempt has to depart, at least.
+  times_spoiled: Int = 0,
   is_running: Bool = false,
 }
 
@@ -103,6 +108,7 @@ pub fn Dispatcher.next_job(edit self) -> Job? {
 
   waiting = @searches.entry_list().filter(entry => not entry.value.is_running)
   MapEntry { key: robot, value: search } = try waiting.min_by(entry => entry.value.serial)
+  if @has_priority_before(search.serial) { return none }
   @searches[robot].is_running = true
   Job {
     search: SearchId { robot, serial: search.serial },
@@ -110,6 +116,12 @@ pub fn Dispatcher.next_job(edit self) -> Job? {
     goal: search.goal,
     earliest: max(search.not_before, @fleet.now + search.lead),
   }
+}
+
+fn Dispatcher.has_priority_before(self, serial: Int) -> Bool {
+  @searches.any(
+    (_, search) => search.serial < serial and search.times_spoiled >= spoils_before_priority
+  )
 }
 
 // Takes an attempt's result. If the plan has gone stale, the search waits for another attempt.
@@ -129,14 +141,13 @@ pub fn Dispatcher.finish(edit self, id: SearchId, plan: Route?) {
 
   // allow(slow-guard): checking that the plan is drivable costs far less than finding it did.
   match @fleet.grant(id.robot, found) {
-    :granted => @close_search(id.robot, :trip(id.robot, found))
-    :spoiled => @searches[id.robot].is_running = false
-    :late => {
-      // If ticks came faster than a search could end, the same lead would be too short every time.
-      @searches[id.robot].lead *= 2
-      @searches[id.robot].is_running = false
-    }
+    :granted => return @close_search(id.robot, :trip(id.robot, found))
+    :spoiled => @searches[id.robot].times_spoiled += 1
+    // If ticks came faster than a search could end, the same lead would be too short every time.
+    :late => @searches[id.robot].lead *= 2
   }
+
+  @searches[id.robot].is_running = false
 }
 
 // Answers a search whose attempt was stopped, since another would most likely be stopped too.

@@ -55,6 +55,26 @@ test "a search that's slower than the ticks plans further ahead, until it's in t
   expect answers == ["", "", "a TRIP ann 10 0,1 1,1\n"]
 }
 
+test "a search that has been spoiled three times goes ahead of later ones" {
+  var dispatcher = crossing()
+  expect dispatcher.call("a TRIP ann 2,1") == ""
+
+  // Each time that Ann is planning, Bob quickly takes the crossing at the tick she wants it.
+  for _ in 0..3 {
+    anns = dispatcher.start()
+    expect dispatcher.call("b TRIP bob 1,2") == ""
+    expect dispatcher.complete(dispatcher.start()) == "b TRIP bob 1 1,0 1,1 1,2\n"
+    expect dispatcher.complete(anns) == ""
+    expect dispatcher.call("r RELEASE bob") == "r OK\n"
+  }
+
+  last_try = dispatcher.start()
+  expect dispatcher.call("b TRIP bob 1,2") == ""
+  expect dispatcher.next_job() is none
+  expect dispatcher.complete(last_try) == "a TRIP ann 1 0,1 1,1 2,1\n"
+  expect dispatcher.complete(dispatcher.start()) == "b TRIP bob 2 1,0 1,1 1,2\n"
+}
+
 test "a robot has one search or one trip at a time" {
   var dispatcher = crossing()
   expect dispatcher.call("a TRIP ann 1,1 5") == ""
