@@ -56,6 +56,11 @@ pub fn Dispatcher.handle(edit self, call: Call) {
 fn Dispatcher.run(edit self, call: Call) -> Answer? {
   match call.command {
     :park(robot, cell) => @fleet.park(robot, cell)
+    :remove(robot) => {
+      if @searches.has(robot) { fail Refusal.busy }
+      @fleet.remove(robot)
+    }
+    :status => return :status(@fleet)
     :tick(tick) => @fleet.advance(tick)
     :cancel(robot) => @cancel(robot)
     :release(robot) => @fleet.give_back(robot)

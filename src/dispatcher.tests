@@ -1,7 +1,7 @@
 // These tests play the searching tasks by hand, so they choose the order in which plans finish.
 import ./planner
 
-fn Dispatcher.replies(edit self) -> Text { @take_replies().map(reply => reply.line()).join("") }
+fn Dispatcher.replies(edit self) -> Text { @take_replies().map(reply => reply.text()).join("") }
 
 fn Dispatcher.call(edit self, line: Str) -> Text {
   @handle(protocol.parse_call(line) else panic("that isn't a call"))
@@ -83,6 +83,12 @@ test "a robot has one search or one trip at a time" {
   expect dispatcher.call("t TICK 5") + dispatcher.call("c TRIP ann 2,1") == "t OK\nc ERR busy\n"
   expect dispatcher.call("t TICK 6") + dispatcher.call("d TRIP ann 2,1") == "t OK\n"
   expect dispatcher.complete(dispatcher.start()) == "d TRIP ann 7 1,1 2,1\n"
+}
+
+test "a robot can't be removed during its search" {
+  var dispatcher = crossing()
+  expect dispatcher.call("a TRIP ann 1,1") + dispatcher.call("r REMOVE ann") == "r ERR busy\n"
+  expect dispatcher.complete(dispatcher.start()) == "a TRIP ann 1 0,1 1,1\n"
 }
 
 test "a trip needs a known robot and an open goal" {

@@ -57,6 +57,20 @@ pub fn Fleet.park(edit self, robot: Str, cell: Cell) {
   @routes[robot] = parked
 }
 
+// Takes a parked robot off the floor.
+pub fn Fleet.remove(edit self, robot: Str) {
+  claim succeeds == ((old @routes).has(robot) and not (old self).has_trip(robot))
+  claim every other: Text {
+    other == robot or @routes.get(other) == (old @routes).get(other)
+  }
+
+  claim if succeeds { not @routes.has(robot) } else { identical(self, old self) }
+
+  if not @routes.has(robot) { fail Refusal.unknown_robot }
+  if @has_trip(robot) { fail Refusal.busy }
+  @routes.swap_remove(robot)
+}
+
 pub fn Fleet.advance(edit self, tick: Tick) {
   claim succeeds == (tick >= old @now)
   claim @now == max(tick, old @now) and identical(@routes, old @routes)

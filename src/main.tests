@@ -38,6 +38,27 @@ test "a trip is answered with a timed path, and can be given back until it start
   })
 }
 
+test "a robot that's removed frees its cell, but one with a trip can't be" with scenarios {
+  with_server(corridor, () => {
+    expect send("1 PARK ann 0,0\n2 TRIP ann 1,0\n") == "1 OK\n2 TRIP ann 1 0,0 1,0\n"
+    expect send("3 REMOVE ann\n4 REMOVE bob\n") == "3 ERR busy\n4 ERR unknown_robot\n"
+    expect send("5 TICK 2\n6 REMOVE ann\n7 PARK bob 1,0\n") == "5 OK\n6 OK\n7 OK\n"
+  })
+}
+
+test "a controller that reconnects can find out what's reserved" with scenarios {
+  with_server(corridor, () => {
+    expect send("1 STATUS\n") == "1 OK 0\n"
+    _ = send("2 PARK bob 4,0\n3 PARK ann 0,0\n4 TRIP ann 2,0\n")
+    expect send("5 TICK 2\n") == "5 OK\n"
+    close("controller")
+    wait(1s)
+
+    expect send("6 STATUS\n") == "6 TRIP ann 1 0,0 1,0 2,0\n6 PARKED bob 4,0\n6 OK 2\n"
+    expect send("7 TICK 3\n8 STATUS\n") == "7 OK\n8 PARKED ann 2,0\n8 PARKED bob 4,0\n8 OK 3\n"
+  })
+}
+
 // `simulate` runs these many times, with the server's tasks in different orders.
 test "of two robots that ask to cross at once, one gives way" with scenarios {
   with_server("#.#\n...\n#.#\n", () => {

@@ -1,4 +1,5 @@
 // The lines that the controller and the server exchange. README.md describes them.
+import ./fleet { Fleet }
 import ./floor { Cell }
 import ./refusal { Refusal }
 import ./route { Route, Tick }
@@ -8,15 +9,18 @@ const max_tick = 1_000_000_000_000_000
 
 pub type Command =
   | park(robot: Text, cell: Cell)
+  | remove(robot: Text)
   | tick(Tick)
   | trip(robot: Text, goal: Cell, not_before: Tick)
   | cancel(robot: Text)
   | release(robot: Text)
+  | status
 
 // The controller chooses the tag, and finds it again on the reply.
 pub data Call { tag: Text, command: Command }
 
-pub type Answer = ok | refused(Refusal) | trip(robot: Text, Route)
+pub type Answer = ok | refused(Refusal) | trip(robot: Text, Route) | status(Fleet)
+
 pub data Reply { tag: Text, answer: Answer }
 
 pub fn parse_call(line: [u8]) -> Call? {
@@ -28,6 +32,7 @@ pub fn parse_call(line: [u8]) -> Call? {
 fn parse_command(words: [Str]) -> Command? {
   match words {
     ["PARK", robot, cell] => :park(try parse_name(robot), try parse_cell(cell))
+    ["REMOVE", robot] => :remove(try parse_name(robot))
     ["TICK", tick] => :tick(try parse_tick(tick))
     ["TRIP", robot, goal] => :trip(try parse_name(robot), try parse_cell(goal), 0)
     ["TRIP", robot, goal, tick] => {
@@ -35,6 +40,7 @@ fn parse_command(words: [Str]) -> Command? {
     }
     ["CANCEL", robot] => :cancel(try parse_name(robot))
     ["RELEASE", robot] => :release(try parse_name(robot))
+    ["STATUS"] => :status
     else => none
   }
 }
@@ -56,15 +62,34 @@ fn parse_tick(digits: Str) -> Tick? {
   if tick <= max_tick { Tick(tick) } else { none }
 }
 
-pub fn Reply.line(self) -> Text {
+pub fn Reply.text(self) -> Text {
   match @answer {
     :ok => "{@tag} OK\n"
     :refused(refusal) => "{@tag} ERR {refusal.name}\n"
-    :trip(robot, trip) => {
-      var line = "{@tag} TRIP {robot} {trip.depart}"
-      for cell in trip.cells { line.add(" {cell}") }
-
-      line + "\n"
-    }
+    :trip(robot, trip) => trip_line(@tag, robot, trip)
+    :status(fleet) => status_lines(@tag, fleet)
   }
+}
+
+fn trip_line(tag: Str, robot: Str, trip: Route) -> Text {
+  var line = "{tag} TRIP {robot} {trip.depart}"
+  for cell in trip.cells { line.add(" {cell}") }
+
+  line + "\n"
+}
+
+fn status_lines(tag: Str, fleet: Fleet) -> Text {
+  var lines = ""
+  for robot in fleet.routes.keys().sorted() {
+    reserved = fleet.routes[robot]
+    lines.add(
+      if fleet.has_trip(robot) {
+        trip_line(tag, robot, reserved)
+      } else {
+        "{tag} PARKED {robot} {reserved.goal()}\n"
+      }
+    )
+  }
+
+  lines + "{tag} OK {fleet.now}\n"
 }

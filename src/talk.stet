@@ -22,7 +22,7 @@ pub fn handle_connection(edit connection: listener.Connection) {
   _session = Session {}
   loop {
     replies = shared_state.change(Warehouse, (dispatcher, _) => dispatcher.take_replies())
-    for reply in replies { connection.send(reply.line()) }
+    for reply in replies { connection.send(reply.text()) }
 
     connection.mark_idle()
     line = connection.read_line_or(
