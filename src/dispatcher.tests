@@ -1,4 +1,5 @@
 // These tests play the searching tasks by hand, so they choose the order in which plans finish.
+import random
 import ./planner
 
 fn Dispatcher.replies(edit self) -> Text { @take_replies().map(reply => reply.text()).join("") }
@@ -148,4 +149,109 @@ test "hanging up cancels the searches and drops unsent replies, but keeps the tr
   dispatcher.hang_up()
   expect dispatcher.complete(bobs) == "" and dispatcher.next_job() is none
   expect dispatcher.fleet.has_trip("ann") and not dispatcher.fleet.has_trip("bob")
+}
+
+// ## Random calls, judged only by what the controller is told
+
+// The cells are as the replies spell them. A parked robot has one, and departed at tick 0.
+data Told { depart: Int, cells: List<Text> }
+
+fn Told.at(self, tick: Int) -> Str { @cells[(tick - @depart).clamp(0, @cells.size - 1)] }
+
+type Controller {
+  now: Int = 0,
+  robots: Map<Text, Told> = Map(),
+  unanswered: Map<Text, Text> = Map(),  // each call, by its tag
+}
+
+fn Controller.hear(edit self, replies: Str) {
+  for line in replies.lines() {
+    words = line.words().list()
+    call = @unanswered.swap_remove(words[0]) else panic("a call was answered twice")
+    match (call.words().list(), words[1]) {
+      (["PARK", robot, cell], "OK") => @robots[robot] = Told { depart: 0, cells: [cell] }
+      (["REMOVE", robot], "OK") => @robots.swap_remove(robot)
+      (["TICK", _], "OK") => @now += 1
+      (["CANCEL", robot], "OK") => {
+        expect not @unanswered.any((_, other) => other.starts_with("TRIP {robot}"))
+      }
+      (["RELEASE", robot], outcome) => {
+        expect (outcome == "OK") == (@robots.get(robot) is some(told) and @now < told.depart)
+        if outcome == "OK" {
+          @robots[robot] = Told { depart: 0, cells: [@robots[robot].at(@now)] }
+        }
+      }
+      (["TRIP", robot, goal, not_before], "TRIP") => {
+        depart = words[3].to_int() else panic("that isn't a tick")
+        expect depart > @now and not_before.to_int() is some(tick) and depart >= tick
+        expect words[2] == robot and words[4] == @robots[robot].at(@now) and words.last() == goal
+        @robots[robot] = Told { depart, cells: words[4..].map(cell => "{cell}") }
+      }
+      (_, outcome) => expect outcome == "ERR"
+    }
+  }
+}
+
+fn Controller.expect_no_collisions(self) {
+  all_still = @robots.map((_, told) => told.depart + told.cells.size).max() else 0
+  for name, a in @robots {
+    for other_name, b in @robots {
+      if name >= other_name { continue }
+      for tick in @now..=max(@now, all_still) {
+        expect a.at(tick) != b.at(tick)
+        expect a.at(tick) != b.at(tick + 1) or b.at(tick) != a.at(tick + 1)
+      }
+    }
+  }
+}
+
+fn Controller.expected_status(self) -> Text {
+  lines = @robots.keys().sorted().map(robot => {
+    told = @robots[robot]
+    if @now < told.depart + told.cells.size - 1 {
+      "s TRIP {robot} {told.depart} {told.cells.join(" ")}\n"
+    } else {
+      "s PARKED {robot} {told.at(@now)}\n"
+    }
+  })
+
+  lines.join("") + "s OK {@now}\n"
+}
+
+fn random_call(edit rng: random.Rng, now: Int) -> Text {
+  robot = "r{rng.below(4)}"
+  cell = "{rng.below(4)},{rng.below(3)}"
+  match rng.below(16) {
+    0..=2 => "PARK {robot} {cell}"
+    3 => "REMOVE {robot}"
+    4..=5 => "TICK {now + 1}"
+    6 => "CANCEL {robot}"
+    7 => "RELEASE {robot}"
+    else => "TRIP {robot} {cell} {now + rng.below(3)}"
+  }
+}
+
+test "however plans finish, robots never collide, and each call is answered once" (seed: u32) {
+  var rng = random.new(seed), controller = Controller {}, running = List<Job>()
+  var dispatcher = Dispatcher(Fleet(floor.parse("....\n.#..\n....")))
+  for tag in 0..100 {
+    call = random_call(edit rng, controller.now)
+    controller.unanswered["{tag}"] = call
+    controller.hear(dispatcher.call("{tag} {call}"))
+
+    if dispatcher.next_job() is some(job) { running.push(job) }
+    if rng.below(4) < running.size {
+      controller.hear(dispatcher.complete(running.swap_remove(rng.below(running.size))))
+    }
+
+    controller.expect_no_collisions()
+    expect dispatcher.call("s STATUS") == controller.expected_status()
+  }
+
+  while (running.pop() else dispatcher.next_job()) is some(job) {
+    controller.hear(dispatcher.complete(job))
+  }
+
+  controller.expect_no_collisions()
+  expect controller.unanswered.is_empty()
 }
