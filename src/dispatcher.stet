@@ -74,6 +74,8 @@ fn Dispatcher.run(edit self, call: Call) -> Answer? {
 }
 
 fn Dispatcher.open_search(edit self, tag: Str, robot: Str, goal: Cell, not_before: Tick) {
+  claim identical(@fleet, old @fleet)
+
   if not @fleet.routes.has(robot) { fail Refusal.unknown_robot }
   if @searches.has(robot) or @fleet.has_trip(robot) { fail Refusal.busy }
   if not @fleet.floor.is_open(goal) { fail Refusal.not_floor }
@@ -140,6 +142,12 @@ pub fn Dispatcher.finish(edit self, id: SearchId, plan: Route?) {
       and only_reserves(old @fleet, @fleet, id.robot, reserved)
       and @outbox.last()
         == Reply { tag: (old @searches)[id.robot].tag, answer: :trip(id.robot, reserved) })
+
+  // And the controller is never told of a route that wasn't reserved.
+  claim @outbox.starts_with(old @outbox)
+  claim every reply in @outbox[old @outbox.size..] {
+    if reply.answer is :trip(robot, told) { @fleet.routes.get(robot) == told }
+  }
 
   if not @is_open(id) { return }
   found = plan else return @close_search(id.robot, :refused(:no_path))
