@@ -13,3 +13,15 @@
 4. A canceled search leaves no reservations behind.
 5. A granted path is one that the robot can drive: from where it stands to its goal, over open floor, at most a cell a tick, and starting in the future.
 6. Each call is answered once. A spoiled plan is planned again, and the path in the answer is the one that's reserved.
+
+## Other rules
+- A robot may enter a cell in the tick that another leaves it, unless the two swap.
+- A trip ends only where the robot can stay forever, so it arrives after every robot that's due to pass there.
+- A wait before the first move is given as a later departure. Later waits are made in the last cell before the obstacle.
+- A trip to the cell that the robot is in is granted, as a path of that one cell.
+- A trip departs at the next tick at the earliest. Each time that its departure passes during the search, the next attempt looks twice as far ahead.
+- `no_path` means that no path arrived within 10,000 ticks of the earliest departure, given the reservations when the last attempt began. The server never moves a parked robot or changes a granted trip to make room.
+- Up to eight searches run at once, and the oldest goes next. Once one has been spoiled three times, later ones start no attempt until it's answered.
+- The server doesn't check that tags are unique.
+- A controller that closes only its sending side has hung up, so its searches are canceled.
+- A floor that can't be read or isn't valid ends the server with exit code 1.

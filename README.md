@@ -1,3 +1,71 @@
 # Warehouse path reservations
 
-A TCP server that plans robots' trips across a warehouse floor, and reserves the cells that they'll occupy. So far it only parks robots.
+A TCP server that plans robots' trips across a warehouse floor, and reserves the cell that each will be in at every tick. Searches run side by side. Each finished plan is checked against whatever was granted in the meantime, and is planned again if it no longer fits.
+
+    stet build
+    tmp/main --listen 127.0.0.1:7000 --floor floors/small.txt
+
+The floor is a text file with a line for each row, where `.` is open and `#` is blocked. A cell is written `x,y`, and `0,0` is the top left. In a tick, a robot waits or moves one cell up, down, left or right.
+
+Nothing is saved, and there's no sign-in, so listen only where just the controller can connect.
+
+## The protocol
+A call is one line, which begins with a tag of the controller's choice. Its reply has the same tag. Send calls without waiting: a `TRIP` is answered when its search ends, and the rest at once. Here `>` marks what the controller sends:
+
+    > 1 PARK ann 0,2
+    < 1 OK
+    > 2 PARK bob 4,0
+    < 2 OK
+    > 3 TRIP ann 5,2
+    < 3 TRIP ann 1 0,2 1,2 2,2 3,2 4,2 5,2
+    > 4 TRIP bob 4,2
+    < 4 TRIP bob 1 4,0 4,1 4,1 4,1 4,1 4,2
+    > 5 RELEASE bob
+    < 5 OK
+    > 6 TICK 1
+    < 6 OK
+    > 7 RELEASE ann
+    < 7 ERR started
+
+| Call | What it does | Reply | Or `ERR` and one of |
+|-|-|-|-|
+| `PARK robot x,y` | Puts a new robot on the floor | `OK` | `name_taken` `too_many_robots` `not_floor` `reserved` |
+| `REMOVE robot` | Takes a parked robot off it | `OK` | `unknown_robot` `busy` |
+| `TRIP robot x,y [tick]` | Reserves the path that arrives soonest, departing no earlier than `tick` | `TRIP robot depart cell…` | `unknown_robot` `busy` `not_floor` `no_path` `canceled` `search_failed` |
+| `CANCEL robot` | Ends the robot's search, whose call gets `ERR canceled` | `OK` | `unknown_robot` `no_search` |
+| `RELEASE robot` | Gives back a trip that hasn't started | `OK` | `unknown_robot` `no_trip` `started` |
+| `TICK n` | Moves time on to tick n. It begins at 0 | `OK` | `past_tick` |
+| `STATUS` | Lists the robots by name | `PARKED robot x,y` or `TRIP robot depart cell…` for each, and then `OK tick` | |
+
+- **A path** has a cell for each tick from `depart` on, so a repeated cell is a wait. The robot then stays in the last cell. A trip has *started* once time reaches `depart`, and until then no other robot may plan through its first cell.
+- **Let robots act on a tick only after its `TICK` is answered.** Every trip that departs at that tick is sent before that reply.
+- **A robot has one search or one trip at a time,** and is otherwise `busy`. If `CANCEL` gets `no_search` because the trip was just granted, `RELEASE` it.
+- **There's one connection at a time.** When it ends, its searches are canceled and its trips stay. After reconnecting, ask for `STATUS` before the next `TICK`, since a trip may have been granted whose reply was lost.
+- **The server hangs up** with `* BYE` and a reason: `full` to a second controller, `idle` after a minute without a call (repeating the current `TICK` will do), `bad_line`, or `shutdown`.
+
+The limits are a floor of 512 by 512, 256 robots, 10,000 ticks for a trip and 10^15 for a tick. A tag or a robot's name has up to 32 ASCII letters, digits, `-` and `_`, and a line up to 256 bytes.
+
+## What's proved
+- The reserved paths never put two robots in one cell, or swap two across an edge, at the present tick or any later one. That includes parked robots, and those that have arrived.
+- A finished plan is granted exactly when it departs in the future and conflicts with no reservation as they stand then. Granting it changes no other robot's path.
+- A trip can be given back exactly when it hasn't started. Its robot then keeps the cell that it's in.
+- Opening or canceling a search changes no reservation. A canceled search never reopens, and a plan that comes in for it changes nothing.
+- A search that reserves a path queues that path as its call's answer, and never queues one that it didn't reserve.
+
+Each grant also checks, as it runs, that the path begins where the robot stands, stays on open floor and never jumps.
+
+The rest is only tested:
+- The planner finds the soonest path to the goal if there is one. It's compared with a plain search that tries every move at every tick.
+- Each call is answered once, whatever order plans finish in, and stale plans are planned again.
+- Each line is parsed and handed to the right rule, each reply is written correctly and in order, and a lost connection cancels its searches.
+- The built server routes 256 robots at once across the largest floor (test/run.stet), and holds 255 trips of the greatest length (slow/full_convoy.stet).
+
+## How it's built
+| In src/ | |
+|-|-|
+| floor, route | The grid, timed paths, and when two of them conflict |
+| fleet | The reservations, and the only code that changes them |
+| timetable, planner | The search, which works on a copy of the fleet |
+| dispatcher | Carries out calls, and decides what becomes of each finished plan |
+| protocol, refusal | The lines that are read and written |
+| talk, searching, warehouse | The connection, the searching tasks, and the dispatcher that they share |
