@@ -43,10 +43,20 @@ pub spec fn only_reserves(before: Fleet, after: Fleet, robot: Str, reserved: Rou
     }
 }
 
+// No robot is in the cell now, and none is due there later.
+pub spec fn is_free(fleet: Fleet, cell: Cell) -> Bool {
+  every _, theirs in fleet.routes { route.avoids(theirs, cell, fleet.now) }
+}
+
 // Puts a new robot on the floor.
 pub fn Fleet.park(edit self, robot: Str, cell: Cell) {
+  claim succeeds
+    == (not (old @routes).has(robot)
+      and (old @routes).size < max_robots
+      and @floor.is_open(cell)
+      and is_free(old self, cell))
+
   claim if succeeds { only_reserves(old self, self, robot, Route.parked(cell)) }
-  claim if (old @routes).has(robot) { fails }
   claim if fails { identical(self, old self) }
 
   if @routes.has(robot) { fail Refusal.name_taken }

@@ -59,4 +59,6 @@ test "a fleet has at most 256 robots" {
   for x in 0..256 { fleet.park("r{x}", cell_at("{x},0")) }
 
   expect fleet.park("extra", cell_at("256,0")) fails :too_many_robots
+  fleet.remove("r0")
+  expect fleet.park("extra", cell_at("256,0")) succeeds
 }

@@ -56,6 +56,13 @@ pub spec fn stay_apart(a: Route, b: Route, now: Int) -> Bool {
   }
 }
 
+// The robot isn't in the cell at `now`, or at any later tick.
+pub spec fn avoids(route: Route, cell: Cell, now: Int) -> Bool {
+  every tick: Int {
+    if tick >= now { position(route, tick) != cell }
+  }
+}
+
 // Whether two robots could get in each other's way, at `now` or at any later tick.
 pub fn conflict(a: Route, b: Route, now: Tick) -> Bool {
   claim result == not stay_apart(a, b, now)
