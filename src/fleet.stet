@@ -1,7 +1,7 @@
 // The robots, and the routes that are reserved for them. Only this module can change those.
 import ./floor { Cell, Floor }
 import ./refusal { Refusal }
-import ./route { Route, Tick, position, stay_apart }
+import ./route { Route, Tick, can_drive, position, stay_apart }
 
 pub const max_robots = 256
 
@@ -13,6 +13,17 @@ pub type Fleet {
 }
   claim every a, a_route in @routes {
     every b, b_route in @routes { a == b or stay_apart(a_route, b_route, @now) }
+  }
+  claim every _, reserved in @routes { can_drive(reserved, @floor) }
+  // The robots are real, so no change may move one, or touch a trip that it's in the middle of.
+  claim every method {
+    @floor == old @floor and @now >= old @now and every robot, was in old @routes {
+      if was.depart <= old @now < was.arrival() {
+        @routes.get(robot) == was
+      } else if @routes.get(robot) is some(next) {
+        position(next, old @now) == position(was, old @now)
+      }
+    }
   }
 
 pub fn Fleet.new(take floor: Floor) -> Fleet { Fleet { floor: Frozen.of(floor) } }
@@ -140,4 +151,12 @@ pub proof fn robots_never_collide(fleet: Fleet, a: Text, b: Text, tick: Int) {
   claim position(fleet.routes[a], tick) != position(fleet.routes[b], tick)
   claim position(fleet.routes[a], tick + 1) != position(fleet.routes[b], tick)
     or position(fleet.routes[b], tick + 1) != position(fleet.routes[a], tick)
+}
+
+// While a robot is parked or its trip hasn't started, no other is due in its cell, however late.
+pub proof fn robot_keeps_its_cell(fleet: Fleet, robot: Text, other: Text, tick: Int) {
+  require robot != other, fleet.routes.has(robot), fleet.routes.has(other), tick >= fleet.now
+  require not fleet.has_trip(robot) or fleet.now < fleet.routes[robot].depart
+
+  claim position(fleet.routes[other], tick) != position(fleet.routes[robot], fleet.now)
 }

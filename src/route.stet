@@ -32,8 +32,20 @@ pub fn Route.at(self, tick: Int) -> Cell {
 }
 
 pub fn Route.is_drivable(self, ground: Floor) -> Bool {
+  claim result == can_drive(self, ground)
+
   @cells.all(cell => ground.is_open(cell))
     and every i in 1..@cells.size { floor.is_step(@cells[i - 1], @cells[i]) }
+}
+
+// Each cell is open, and is either the one before it, or just beside, above or below that one.
+pub spec fn can_drive(route: Route, ground: Floor) -> Bool {
+  every i, to in route.cells {
+    from = route.cells[max(i - 1, 0)]
+    ground.is_open(to)
+      and ((to.x == from.x and -1 <= to.y - from.y <= 1)
+        or (to.y == from.y and -1 <= to.x - from.x <= 1))
+  }
 }
 
 pub spec fn position(route: Route, tick: Int) -> Cell {
