@@ -6,7 +6,7 @@ import ./fleet { Fleet, only_reserves }
 import ./floor { Cell }
 import ./protocol { Answer, Call, Reply }
 import ./refusal { Refusal }
-import ./route { Route, Tick }
+import ./route { Route, Tick, position }
 
 // Quick searches could spoil a slow one forever. So once a search has been spoiled this often, no
 // later one starts an attempt until it's answered.
@@ -21,6 +21,11 @@ data Search {
   lead: Int = 1,  // How many ticks ahead of the present the next attempt has to depart, at least.
   times_spoiled: Int = 0,
   is_running: Bool = false,
+}
+
+// Whether the plan is for the trip that was asked for.
+fn Search.is_met_by(self, plan: Route) -> Bool {
+  plan.goal() == @goal and plan.depart >= @not_before
 }
 
 // The serial number tells a search from a later one for the same robot.
@@ -42,6 +47,16 @@ pub type Dispatcher {
     }
   }
   claim every _, search in @searches { search.serial < @next_serial }
+  // However often a search is planned again, it's for the same call.
+  claim every method {
+    every robot, was in old @searches {
+      if @searches.get(robot) is some(search) { is_for(search, was.tag, was.goal, was.not_before) }
+    }
+  }
+
+spec fn is_for(search: Search, tag: Str, goal: Cell, not_before: Int) -> Bool {
+  search.tag == tag and search.goal == goal and search.not_before == not_before
+}
 
 pub fn Dispatcher.new(take fleet: Fleet) -> Dispatcher { Dispatcher { fleet } }
 
@@ -75,6 +90,9 @@ fn Dispatcher.run(edit self, call: Call) -> Answer? {
 
 fn Dispatcher.open_search(edit self, tag: Str, robot: Str, goal: Cell, not_before: Tick) {
   claim identical(@fleet, old @fleet)
+  claim if succeeds {
+    @searches.get(robot) is some(opened) and is_for(opened, tag, goal, not_before)
+  }
 
   if not @fleet.routes.has(robot) { fail Refusal.unknown_robot }
   if @searches.has(robot) or @fleet.has_trip(robot) { fail Refusal.busy }
@@ -112,6 +130,12 @@ pub fn Dispatcher.is_open(self, id: SearchId) -> Bool {
 // Starts an attempt at the oldest search that's waiting for one.
 pub fn Dispatcher.next_job(edit self) -> Job? {
   claim identical(@fleet, old @fleet)
+  claim if result is some(job) {
+    @is_open(job.search)
+      and identical(job.fleet, @fleet)
+      and job.goal == @searches[job.search.robot].goal
+      and job.earliest >= @searches[job.search.robot].not_before
+  }
 
   waiting = @searches.entry_list().filter(entry => not entry.value.is_running)
   MapEntry { key: robot, value: search } = try waiting.min_by(entry => entry.value.serial)
@@ -131,7 +155,8 @@ fn Dispatcher.has_priority_before(self, serial: Int) -> Bool {
   )
 }
 
-// Takes an attempt's result. If the plan has gone stale, the search waits for another attempt.
+// Takes an attempt's result. If the plan has gone stale, the search waits for another attempt. A
+// plan that's wrong in itself can only come from a bug in the planner, so that panics.
 pub fn Dispatcher.finish(edit self, id: SearchId, plan: Route?) {
   // A search that was canceled leaves nothing behind.
   claim if not (old self).is_open(id) { identical(self, old self) }
@@ -143,14 +168,17 @@ pub fn Dispatcher.finish(edit self, id: SearchId, plan: Route?) {
       and @outbox.last()
         == Reply { tag: (old @searches)[id.robot].tag, answer: :trip(id.robot, reserved) })
 
-  // And the controller is never told of a route that wasn't reserved.
+  // And the controller is never told of a route that wasn't reserved, or that it didn't ask for.
   claim @outbox.starts_with(old @outbox)
   claim every reply in @outbox[old @outbox.size..] {
-    if reply.answer is :trip(robot, told) { @fleet.routes.get(robot) == told }
+    if reply.answer is :trip(robot, told) {
+      @fleet.routes.get(robot) == told and was_asked_for(old self, robot, told)
+    }
   }
 
   if not @is_open(id) { return }
   found = plan else return @close_search(id.robot, :refused(:no_path))
+  if not @searches[id.robot].is_met_by(found) { panic("the plan is for another trip") }
 
   // allow(slow-guard): checking that the plan is drivable costs far less than finding it did.
   match @fleet.grant(id.robot, found) {
@@ -161,6 +189,16 @@ pub fn Dispatcher.finish(edit self, id: SearchId, plan: Route?) {
   }
 
   @searches[id.robot].is_running = false
+}
+
+// The trip takes the robot from where it stands to its search's goal, and doesn't depart too soon.
+spec fn was_asked_for(dispatcher: Dispatcher, robot: Str, trip: Route) -> Bool {
+  dispatcher.searches.get(robot) is some(search)
+    and dispatcher.fleet.routes.get(robot) is some(current)
+    and trip.cells[0] == position(current, dispatcher.fleet.now)
+    and trip.cells.last() == search.goal
+    and trip.depart >= search.not_before
+    and trip.depart > dispatcher.fleet.now
 }
 
 // Answers a search whose attempt was stopped, since another would most likely be stopped too.

@@ -1,5 +1,8 @@
 // These tests play the searching tasks by hand, so they choose the order in which plans finish.
 import random
+import sim
+import tasks
+import ./helpers { trip }
 import ./planner
 
 fn Dispatcher.replies(edit self) -> Text { @take_replies().map(reply => reply.text()).join("") }
@@ -105,6 +108,36 @@ test "a search that's stopped is answered, and its robot can ask again" {
   dispatcher.abandon(dispatcher.start().search)
   expect dispatcher.replies() == "a ERR search_failed\n"
   expect dispatcher.call("b TRIP ann 1,1") == ""
+}
+
+// Ann asks to go to the crossing at tick 5 or later. Returns none if `finish` panics at the plan.
+fn answer_from(plan: Route) -> Text? {
+  tasks.isolated(() => {
+    var dispatcher = crossing()
+    expect dispatcher.call("a TRIP ann 1,1 5") == ""
+    dispatcher.finish(dispatcher.start().search, plan)
+    dispatcher.replies()
+  }) catch _ {
+    none
+  }
+}
+
+test "a plan may depart at the tick that was asked for, or later" {
+  depart = each(5, 6)
+  expect answer_from(trip(depart, "0,1 1,1")) == "a TRIP ann {depart} 0,1 1,1\n"
+}
+
+test "a plan that departs too soon, has a wrong end or can't be driven is never granted" {
+  sim.allow_panics(1)
+  plan = each(
+    trip(4, "0,1 1,1"),
+    trip(5, "0,1"),
+    trip(5, "0,1 1,1 2,1"),
+    trip(5, "2,1 1,1"),
+    trip(5, "0,1 2,1 1,1"),
+    trip(5, "0,1 0,2 1,2 1,1"),
+  )
+  expect answer_from(plan) is none
 }
 
 test "a canceled search reserves nothing, even if its plan comes in afterward" {
