@@ -53,6 +53,25 @@ pub type Dispatcher {
       if @searches.get(robot) is some(search) { is_for(search, was.tag, was.goal, was.not_before) }
     }
   }
+  // No call is forgotten or answered twice. The methods that are left out say what they add or
+  // take away.
+  claim every method except [handle, run, open_search, reply, take_replies, hang_up] {
+    every tag: Text { owed(self, tag) == owed(old self, tag) }
+  }
+
+// How many replies with this tag are still to be sent: those that are queued, and one for each
+// search. It's a count because the controller may use a tag more than once.
+spec fn owed(dispatcher: Dispatcher, tag: Str) -> Int {
+  dispatcher.outbox.count(reply => reply.tag == tag)
+    + dispatcher.searches.values().count(search => search.tag == tag)
+}
+
+// One more reply is owed for this tag, and as many as before for any other.
+spec fn owes_one_more(before: Dispatcher, after: Dispatcher, added: Str) -> Bool {
+  every tag: Text {
+    owed(after, tag) == owed(before, tag) + (if tag == added { 1 } else { 0 })
+  }
+}
 
 spec fn is_for(search: Search, tag: Str, goal: Cell, not_before: Int) -> Bool {
   search.tag == tag and search.goal == goal and search.not_before == not_before
@@ -63,12 +82,20 @@ pub fn Dispatcher.new(take fleet: Fleet) -> Dispatcher { Dispatcher { fleet } }
 // ## Calls
 
 pub fn Dispatcher.handle(edit self, call: Call) {
+  claim owes_one_more(old self, self, call.tag)
+
   answer = @run(call) catch refusal { :refused(refusal) }
   if answer is some(ready) { @reply(call.tag, ready) }
 }
 
 // Returns none if the answer has to wait for a search.
 fn Dispatcher.run(edit self, call: Call) -> Answer? {
+  claim if succeeds and result is none {
+    owes_one_more(old self, self, call.tag)
+  } else {
+    every tag: Text { owed(self, tag) == owed(old self, tag) }
+  }
+
   match call.command {
     :park(robot, cell) => @fleet.park(robot, cell)
     :remove(robot) => {
@@ -94,6 +121,8 @@ fn Dispatcher.open_search(edit self, tag: Str, robot: Str, goal: Cell, not_befor
     @searches.get(robot) is some(opened) and is_for(opened, tag, goal, not_before)
   }
 
+  claim if succeeds { owes_one_more(old self, self, tag) } else { identical(self, old self) }
+
   if not @fleet.routes.has(robot) { fail Refusal.unknown_robot }
   if @searches.has(robot) or @fleet.has_trip(robot) { fail Refusal.busy }
   if not @fleet.floor.is_open(goal) { fail Refusal.not_floor }
@@ -115,7 +144,7 @@ fn Dispatcher.cancel(edit self, robot: Str) {
 
 // Cancels the searches of a controller that has gone. Its trips stay, since robots may be on them.
 pub fn Dispatcher.hang_up(edit self) {
-  claim @searches.is_empty() and identical(@fleet, old @fleet)
+  claim @searches.is_empty() and @outbox.is_empty() and identical(@fleet, old @fleet)
 
   @searches.clear()
   @outbox.clear()
@@ -216,10 +245,17 @@ fn Dispatcher.close_search(edit self, robot: Str, take answer: Answer) {
 // ## Replies
 
 fn Dispatcher.reply(edit self, tag: Str, take answer: Answer) {
+  claim owes_one_more(old self, self, tag)
+
   @outbox.push(Reply { tag, answer })
 }
 
 pub fn Dispatcher.has_replies(self) -> Bool { not @outbox.is_empty() }
 
 // Returns the replies in the order that things happened, which is the order to send them in.
-pub fn Dispatcher.take_replies(edit self) -> List<Reply> { replace(edit @outbox, []) }
+pub fn Dispatcher.take_replies(edit self) -> List<Reply> {
+  claim identical(result, old @outbox)
+  claim identical(self, Dispatcher { ..old self, outbox: [] })
+
+  replace(edit @outbox, [])
+}
