@@ -2,9 +2,9 @@
 //
 // Nothing here waits. A search works on a `Job`, which has a copy of the fleet, so it reserves
 // nothing until its plan comes back to `finish`.
-import ./fleet { Fleet, only_reserves }
+import ./fleet { Fleet, is_free, max_robots, only_reserves }
 import ./floor { Cell }
-import ./protocol { Answer, Call, Reply }
+import ./protocol { Answer, Call, Command, Reply }
 import ./refusal { Refusal }
 import ./route { Route, Tick, position }
 
@@ -47,6 +47,7 @@ pub type Dispatcher {
     }
   }
   claim every _, search in @searches { search.serial < @next_serial }
+  claim every robot, _ in @searches { @fleet.routes.has(robot) }
   // However often a search is planned again, it's for the same call.
   claim every method {
     every robot, was in old @searches {
@@ -84,8 +85,37 @@ pub fn Dispatcher.new(take fleet: Fleet) -> Dispatcher { Dispatcher { fleet } }
 pub fn Dispatcher.handle(edit self, call: Call) {
   claim owes_one_more(old self, self, call.tag)
 
+  // If there's a reason to refuse a call, it's given one that's true, and nothing else changes.
+  claim if any reason: Refusal { is_reason(old self, call.command, reason) } {
+    @outbox.last()?.answer is some(:refused(given))
+      and is_reason(old self, call.command, given)
+      and @outbox == old @outbox + [Reply { tag: call.tag, answer: :refused(given) }]
+      and identical(self, Dispatcher { ..old self, outbox: @outbox })
+  }
+
   answer = @run(call) catch refusal { :refused(refusal) }
   if answer is some(ready) { @reply(call.tag, ready) }
+}
+
+// Whether the refusal is true of the command. These are the refusals that README.md lists for it,
+// apart from those that only a search can come to.
+spec fn is_reason(dispatcher: Dispatcher, command: Command, refusal: Refusal) -> Bool {
+  Dispatcher { fleet, searches, .. } = dispatcher
+  match (command, refusal) {
+    (:park(robot, _), :name_taken) => fleet.routes.has(robot)
+    (:park(_, _), :too_many_robots) => fleet.routes.size >= max_robots
+    (:park(_, cell) | :trip(_, cell, _), :not_floor) => not fleet.floor.is_open(cell)
+    (:park(_, cell), :reserved) => not is_free(fleet, cell)
+    (:remove(robot) | :trip(robot, _, _) | :cancel(robot) | :release(robot), :unknown_robot) => {
+      not fleet.routes.has(robot)
+    }
+    (:remove(robot) | :trip(robot, _, _), :busy) => searches.has(robot) or fleet.has_trip(robot)
+    (:cancel(robot), :no_search) => fleet.routes.has(robot) and not searches.has(robot)
+    (:release(robot), :no_trip) => fleet.routes.has(robot) and not fleet.has_trip(robot)
+    (:release(robot), :started) => fleet.has_trip(robot) and fleet.routes[robot].depart <= fleet.now
+    (:tick(tick), :past_tick) => tick < fleet.now
+    else => false
+  }
 }
 
 // Returns none if the answer has to wait for a search.
