@@ -93,6 +93,13 @@ pub fn Dispatcher.handle(edit self, call: Call) {
       and identical(self, Dispatcher { ..old self, outbox: @outbox })
   }
 
+  // Any other call is carried out.
+  claim if every reason: Refusal { not is_reason(old self, call.command, reason) } {
+    changes_fleet(old @fleet, @fleet, call.command)
+      and changes_searches(old @searches, @searches, call)
+      and @outbox == old @outbox + replies_to(old self, call)
+  }
+
   answer = @run(call) catch refusal { :refused(refusal) }
   if answer is some(ready) { @reply(call.tag, ready) }
 }
@@ -115,6 +122,48 @@ spec fn is_reason(dispatcher: Dispatcher, command: Command, refusal: Refusal) ->
     (:release(robot), :started) => fleet.has_trip(robot) and fleet.routes[robot].depart <= fleet.now
     (:tick(tick), :past_tick) => tick < fleet.now
     else => false
+  }
+}
+
+// What a call that isn't refused does to the reservations.
+spec fn changes_fleet(before: Fleet, after: Fleet, command: Command) -> Bool {
+  match command {
+    :park(robot, cell) => only_reserves(before, after, robot, Route.parked(cell))
+    :remove(robot) => only_reserves(before, after, robot, none)
+    :release(robot) => {
+      before.routes.get(robot) is some(trip)
+        and only_reserves(before, after, robot, Route.parked(position(trip, before.now)))
+    }
+    :tick(tick) => after.now == tick and identical(after.routes, before.routes)
+    :trip(_, _, _) | :cancel(_) | :status => identical(after, before)
+  }
+}
+
+// What it does to the searches.
+spec fn changes_searches(before: Map<Text, Search>, after: Map<Text, Search>, call: Call) -> Bool {
+  every robot: Text {
+    match call.command {
+      :trip(asker, goal, not_before) if asker == robot => {
+        after.get(robot) is some(opened)
+          and is_for(opened, call.tag, goal, not_before)
+          and not opened.is_running
+      }
+      :cancel(asker) if asker == robot => not after.has(robot)
+      else => after.get(robot) == before.get(robot)
+    }
+  }
+}
+
+// The replies that it gets at once.
+spec fn replies_to(before: Dispatcher, call: Call) -> [Reply] {
+  ok = Reply { tag: call.tag, answer: :ok }
+  match call.command {
+    :trip(_, _, _) => []
+    :status => [Reply { tag: call.tag, answer: :status(before.fleet) }]
+    :cancel(robot) if before.searches.get(robot) is some(search) => {
+      [Reply { tag: search.tag, answer: :refused(:canceled) }, ok]
+    }
+    else => [ok]
   }
 }
 

@@ -44,8 +44,8 @@ spec fn has_room(fleet: Fleet, robot: Str, wanted: Route) -> Bool {
   every other, theirs in fleet.routes { other == robot or stay_apart(wanted, theirs, fleet.now) }
 }
 
-// The robot's route is `reserved`, and nothing else has changed.
-pub spec fn only_reserves(before: Fleet, after: Fleet, robot: Str, reserved: Route) -> Bool {
+// The robot's route is `reserved`, or is gone if that's none, and nothing else has changed.
+pub spec fn only_reserves(before: Fleet, after: Fleet, robot: Str, reserved: Route?) -> Bool {
   after.now == before.now
     and after.floor == before.floor
     and after.routes.get(robot) == reserved
