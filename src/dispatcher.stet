@@ -2,7 +2,7 @@
 //
 // Nothing here waits. A search works on a `Job`, which has a copy of the fleet, so it reserves
 // nothing until its plan comes back to `finish`.
-import ./fleet { Fleet, is_free, max_robots, only_reserves }
+import ./fleet { Fleet, fits, is_free, max_robots, only_reserves }
 import ./floor { Cell }
 import ./protocol { Answer, Call, Command, Reply }
 import ./refusal { Refusal }
@@ -46,7 +46,7 @@ pub type Dispatcher {
       if id.serial < old @next_serial and @is_open(id) { (old self).is_open(id) }
     }
   }
-  claim every _, search in @searches { search.serial < @next_serial }
+  claim every _, search in @searches { search.serial < @next_serial and search.lead >= 1 }
   claim every robot, _ in @searches { @fleet.routes.has(robot) }
   // However often a search is planned again, it's for the same call.
   claim every method {
@@ -243,6 +243,17 @@ pub fn Dispatcher.next_job(edit self) -> Job? {
       and identical(job.fleet, @fleet)
       and job.goal == @searches[job.search.robot].goal
       and job.earliest >= @searches[job.search.robot].not_before
+      and job.earliest > @fleet.now
+  }
+
+  // Searches never wait while none is running.
+  claim if result is none and not @searches.is_empty() {
+    any _, search in @searches { search.is_running }
+  }
+
+  // A search is marked as running only when it's given a job.
+  claim every robot, search in @searches {
+    search.is_running == ((old @searches)[robot].is_running or result?.search.robot == robot)
   }
 
   waiting = @searches.entry_list().filter(entry => not entry.value.is_running)
@@ -268,6 +279,17 @@ fn Dispatcher.has_priority_before(self, serial: Int) -> Bool {
 pub fn Dispatcher.finish(edit self, id: SearchId, plan: Route?) {
   // A search that was canceled leaves nothing behind.
   claim if not (old self).is_open(id) { identical(self, old self) }
+
+  // A plan that fits is granted, and one that has gone stale leaves its search waiting, unanswered.
+  claim if (old self).is_open(id) {
+    match plan {
+      none => ends_search(old self, self, id.robot, :refused(:no_path))
+      some(proposed) if fits(old @fleet, id.robot, proposed) => {
+        ends_search(old self, self, id.robot, :trip(id.robot, proposed))
+      }
+      some(_) => @is_open(id) and not @searches[id.robot].is_running and @outbox == old @outbox
+    }
+  }
 
   // The only route that's ever reserved is the one that the controller is told of.
   claim identical(@fleet, old @fleet)
@@ -299,6 +321,13 @@ pub fn Dispatcher.finish(edit self, id: SearchId, plan: Route?) {
   @searches[id.robot].is_running = false
 }
 
+// The robot's search is over, and the one new reply is this answer to its call.
+spec fn ends_search(before: Dispatcher, after: Dispatcher, robot: Str, answer: Answer) -> Bool {
+  before.searches.get(robot) is some(search)
+    and not after.searches.has(robot)
+    and after.outbox == before.outbox + [Reply { tag: search.tag, answer }]
+}
+
 // The trip takes the robot from where it stands to its search's goal, and doesn't depart too soon.
 spec fn was_asked_for(dispatcher: Dispatcher, robot: Str, trip: Route) -> Bool {
   dispatcher.searches.get(robot) is some(search)
@@ -312,6 +341,11 @@ spec fn was_asked_for(dispatcher: Dispatcher, robot: Str, trip: Route) -> Bool {
 // Answers a search whose attempt was stopped, since another would most likely be stopped too.
 pub fn Dispatcher.abandon(edit self, id: SearchId) {
   claim identical(@fleet, old @fleet)
+  claim if (old self).is_open(id) {
+    ends_search(old self, self, id.robot, :refused(:search_failed))
+  } else {
+    identical(self, old self)
+  }
 
   if @is_open(id) { @close_search(id.robot, :refused(:search_failed)) }
 }

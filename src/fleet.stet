@@ -104,13 +104,17 @@ pub fn Fleet.advance(edit self, tick: Tick) {
 // may be given a cell that it needs.
 pub type Verdict = granted | late | spoiled
 
+pub spec fn fits(fleet: Fleet, robot: Str, plan: Route) -> Bool {
+  plan.depart > fleet.now and has_room(fleet, robot, plan)
+}
+
 // Checks a parked robot's plan against the reservations as they are now, and reserves it if it
 // fits.
 pub fn Fleet.grant(edit self, robot: Str, plan: Route) -> Verdict {
   require not @has_trip(robot), @routes.get(robot)?.goal() == plan.origin()
   require plan.is_drivable(@floor)
 
-  claim (result is :granted) == (plan.depart > old @now and has_room(old self, robot, plan))
+  claim (result is :granted) == fits(old self, robot, plan)
   claim if result is :granted { only_reserves(old self, self, robot, plan) }
   claim if result is not :granted { identical(self, old self) }
 
