@@ -2,7 +2,8 @@
 import random
 import sim
 import tasks
-import ./helpers { trip }
+import ./helpers { cell_at, trip }
+import ./plain_search { soonest_arrival }
 import ./planner
 
 fn Dispatcher.replies(edit self) -> Text { @take_replies().map(reply => reply.text()).join("") }
@@ -184,44 +185,105 @@ test "hanging up cancels the searches and drops unsent replies, but keeps the tr
   expect dispatcher.fleet.has_trip("ann") and not dispatcher.fleet.has_trip("bob")
 }
 
-// ## Random calls, judged only by what the controller is told
+// ## Random calls, each of whose replies is worked out from what the controller has been told
+
+const drawing = "....\n.#..\n...."
+const open_cells = "0,0 1,0 2,0 3,0 0,1 2,1 3,1 0,2 1,2 2,2 3,2"
 
 // The cells are as the replies spell them. A parked robot has one, and departed at tick 0.
 data Told { depart: Int, cells: List<Text> }
 
 fn Told.at(self, tick: Int) -> Str { @cells[(tick - @depart).clamp(0, @cells.size - 1)] }
+fn Told.arrival(self) -> Int { @depart + @cells.size - 1 }
+
+// A TRIP call that hasn't been answered.
+data Asked { tag: Text, goal: Text, not_before: Int }
 
 type Controller {
   now: Int = 0,
   robots: Map<Text, Told> = Map(),
-  unanswered: Map<Text, Text> = Map(),  // each call, by its tag
+  unanswered: Map<Text, Asked> = Map(),  // by robot
 }
 
-fn Controller.hear(edit self, replies: Str) {
-  for line in replies.lines() {
-    words = line.words().list()
-    call = @unanswered.swap_remove(words[0]) else panic("a call was answered twice")
-    match (call.words().list(), words[1]) {
-      (["PARK", robot, cell], "OK") => @robots[robot] = Told { depart: 0, cells: [cell] }
-      (["REMOVE", robot], "OK") => @robots.swap_remove(robot)
-      (["TICK", _], "OK") => @now += 1
-      (["CANCEL", robot], "OK") => {
-        expect not @unanswered.any((_, other) => other.starts_with("TRIP {robot}"))
-      }
-      (["RELEASE", robot], outcome) => {
-        expect (outcome == "OK") == (@robots.get(robot) is some(told) and @now < told.depart)
-        if outcome == "OK" {
-          @robots[robot] = Told { depart: 0, cells: [@robots[robot].at(@now)] }
-        }
-      }
-      (["TRIP", robot, goal, not_before], "TRIP") => {
-        depart = words[3].to_int() else panic("that isn't a tick")
-        expect depart > @now and not_before.to_int() is some(tick) and depart >= tick
-        expect words[2] == robot and words[4] == @robots[robot].at(@now) and words.last() == goal
-        @robots[robot] = Told { depart, cells: words[4..].map(cell => "{cell}") }
-      }
-      (_, outcome) => expect outcome == "ERR"
+fn Controller.is_due_in(self, told: Told, cell: Str) -> Bool {
+  any tick in @now..max(@now, told.arrival()) + 1 { told.at(tick) == cell }
+}
+
+fn Controller.is_busy(self, robot: Str) -> Bool {
+  @unanswered.has(robot) or @now < @robots[robot].arrival()
+}
+
+fn number(word: Str) -> Int { word.to_int() else panic("that isn't a number") }
+
+fn Controller.refusal(self, words: [Str]) -> Str? {
+  match words {
+    ["PARK", robot, _] if @robots.has(robot) => "name_taken"
+    ["PARK", _, cell] if not open_cells.words().has(cell) => "not_floor"
+    ["PARK", _, cell] if @robots.any((_, told) => @is_due_in(told, cell)) => "reserved"
+    ["PARK", ..] => none
+    ["TICK", tick] if number(tick) < @now => "past_tick"
+    ["TICK", _] => none
+    [_, robot, ..] if not @robots.has(robot) => "unknown_robot"
+    ["REMOVE" | "TRIP", robot, ..] if @is_busy(robot) => "busy"
+    ["TRIP", _, goal, _] if not open_cells.words().has(goal) => "not_floor"
+    ["CANCEL", robot] if not @unanswered.has(robot) => "no_search"
+    ["RELEASE", robot] if @now >= @robots[robot].arrival() => "no_trip"
+    ["RELEASE", robot] if @now >= @robots[robot].depart => "started"
+    else => none
+  }
+}
+
+// Returns the replies that a call should get at once.
+fn Controller.call(edit self, tag: Str, call: Str) -> Text {
+  words = call.words().list()
+  if @refusal(words) is some(reason) { return "{tag} ERR {reason}\n" }
+
+  match words {
+    ["PARK", robot, cell] => @robots[robot] = Told { depart: 0, cells: [cell] }
+    ["REMOVE", robot] => @robots.swap_remove(robot)
+    ["TICK", tick] => @now = number(tick)
+    ["RELEASE", robot] => @robots[robot] = Told { depart: 0, cells: [@robots[robot].at(@now)] }
+    ["CANCEL", robot] => return @answer(robot, "ERR canceled") + "{tag} OK\n"
+    ["TRIP", robot, goal, tick] => {
+      @unanswered[robot] = Asked { tag, goal, not_before: number(tick) }
+      return ""
     }
+    else => panic("that isn't a call")
+  }
+
+  "{tag} OK\n"
+}
+
+fn Controller.answer(edit self, robot: Str, answer: Str) -> Text {
+  asked = @unanswered.swap_remove(robot) else panic("a call was answered twice")
+  "{asked.tag} {answer}\n"
+}
+
+// Returns the reply that a finished plan should bring, which is nothing if it has gone stale.
+fn Controller.finish(edit self, robot: Str, plan: Route?) -> Text {
+  found = plan else return @answer(robot, "ERR no_path")
+  told = Told { depart: found.depart, cells: found.cells.map(cell => "{cell}") }
+  if told.depart <= @now or @is_spoiled(robot, told) { return "" }
+
+  asked = @unanswered[robot]
+  expect told.depart >= asked.not_before
+  expect told.cells[0] == @robots[robot].at(@now) and told.cells.last() == asked.goal
+  @robots[robot] = told
+  @answer(robot, "TRIP {robot} {told.depart} {told.cells.join(" ")}")
+}
+
+fn Controller.is_spoiled(self, robot: Str, plan: Told) -> Bool {
+  @robots.any(
+    (name, other) => name != robot
+      and (@would_collide(plan, other)
+        or @is_due_in(other, plan.cells[0])
+        or (@now < other.depart and @is_due_in(plan, other.cells[0])))
+  )
+}
+
+fn Controller.would_collide(self, a: Told, b: Told) -> Bool {
+  any tick in @now..max(@now, max(a.arrival(), b.arrival())) + 1 {
+    a.at(tick) == b.at(tick) or (a.at(tick) == b.at(tick + 1) and b.at(tick) == a.at(tick + 1))
   }
 }
 
@@ -254,35 +316,71 @@ fn Controller.expected_status(self) -> Text {
 fn random_call(edit rng: random.Rng, now: Int) -> Text {
   robot = "r{rng.below(4)}"
   cell = "{rng.below(4)},{rng.below(3)}"
-  match rng.below(16) {
+  match rng.below(17) {
     0..=2 => "PARK {robot} {cell}"
     3 => "REMOVE {robot}"
     4..=5 => "TICK {now + 1}"
-    6 => "CANCEL {robot}"
-    7 => "RELEASE {robot}"
+    6 => "TICK {max(now - 1 + rng.below(4), 0)}"
+    7 => "CANCEL {robot}"
+    8 => "RELEASE {robot}"
     else => "TRIP {robot} {cell} {now + rng.below(3)}"
   }
 }
 
-test "however plans finish, robots never collide, and each call is answered once" (seed: u32) {
-  var rng = random.new(seed), controller = Controller {}, running = List<Job>()
-  var dispatcher = Dispatcher(Fleet(floor.parse("....\n.#..\n....")))
+// A job that's running, and the tag of the call that it was started for.
+data Attempt { job: Job, tag: Text }
+
+fn Controller.next_attempt(self, edit dispatcher: Dispatcher) -> Attempt? {
+  job = try dispatcher.next_job()
+  Attempt { job, tag: @unanswered[job.search.robot].tag }
+}
+
+fn Controller.expect_end(
+  edit self,
+  edit dispatcher: Dispatcher,
+  attempt: Attempt,
+  is_stopped: Bool,
+) {
+  job = attempt.job
+  robot = job.search.robot
+  is_wanted = @unanswered.get(robot)?.tag == attempt.tag
+  if is_stopped {
+    dispatcher.abandon(job.search)
+    expect dispatcher.replies() == if is_wanted { @answer(robot, "ERR search_failed") } else { "" }
+    return
+  }
+
+  plan = planner.plan(job.fleet, robot, job.goal, job.earliest)
+  cells = open_cells.words().map(cell_at)
+  expect plan?.arrival() == soonest_arrival(job.fleet, robot, cells, job.goal, job.earliest)
+  dispatcher.finish(job.search, plan)
+  expect dispatcher.replies() == if is_wanted { @finish(robot, plan) } else { "" }
+}
+
+test "however plans finish, robots never collide, and each call gets its one answer" (seed: u32) {
+  var rng = random.new(seed), controller = Controller {}, running = List<Attempt>()
+  var dispatcher = Dispatcher(Fleet(floor.parse(drawing)))
   for tag in 0..100 {
     call = random_call(edit rng, controller.now)
-    controller.unanswered["{tag}"] = call
-    controller.hear(dispatcher.call("{tag} {call}"))
+    expect dispatcher.call("{tag} {call}") == controller.call("{tag}", call)
 
-    if dispatcher.next_job() is some(job) { running.push(job) }
+    if controller.next_attempt(edit dispatcher) is some(attempt) { running.push(attempt) }
     if rng.below(4) < running.size {
-      controller.hear(dispatcher.complete(running.swap_remove(rng.below(running.size))))
+      attempt = running.swap_remove(rng.below(running.size))
+      controller.expect_end(edit dispatcher, attempt, is_stopped: rng.below(16) == 0)
+    }
+
+    if rng.below(50) == 0 {
+      dispatcher.hang_up()
+      controller.unanswered.clear()
     }
 
     controller.expect_no_collisions()
     expect dispatcher.call("s STATUS") == controller.expected_status()
   }
 
-  while (running.pop() else dispatcher.next_job()) is some(job) {
-    controller.hear(dispatcher.complete(job))
+  while (running.pop() else controller.next_attempt(edit dispatcher)) is some(attempt) {
+    controller.expect_end(edit dispatcher, attempt, is_stopped: false)
   }
 
   controller.expect_no_collisions()
