@@ -1,5 +1,8 @@
 // These tests run the real main on a simulated network and clock.
+import tasks
 import server/scenarios { checkpoint, close, send_sigterm, wait, write_bytes }
+import ./dispatcher { Job }
+import ./searching { Planning }
 
 // A corridor, with one bay in which a robot can let another pass.
 const corridor = ".....\n##.##\n"
@@ -148,5 +151,78 @@ test "a shutdown doesn't wait for an idle controller" with scenarios {
     expect since.exit_codes() == [0]
     expect checkpoint().at - since.at < 1000
     expect send("") == "* BYE shutdown\n"
+  })
+}
+
+// ## Searches that take a while
+
+// Each search goes by its robot's name.
+type SearchLog { begun: List<Text> = [], ended: Set<Text> = Set() }
+
+fn SearchLog.begin(edit self, robot: Str) { @begun.push(robot) }
+fn SearchLog.begun_so_far(self) -> Text { @begun.join(" ") }
+fn SearchLog.may_end(self, robot: Str) -> Bool { @ended.has(robot) }
+
+const search_ended = tasks.Notify.new()
+
+fn SearchLog.end(edit self, robot: Str) {
+  @ended.add(robot)
+  search_ended.wake_all()
+}
+
+shared port Searches = SearchLog { begin, begun_so_far, may_end, end }
+
+// Work takes no time in a scene, so this holds the real planner back until `Searches.end`.
+data SlowPlanner {}
+
+SlowPlanner is Planning {
+  fn plan(self, job: Job) -> Planning.plan {
+    Searches.begin(job.search.robot)
+    if not search_ended.wait_until(() => Searches.may_end(job.search.robot)) { return :canceled }
+    Planning.plan(job)
+  }
+}
+
+// Robots a to j each have a column of their own, and ask in that order to go down it.
+fn with_ten_searches(scenario: fn()) {
+  with_server("..........\n..........\n", () => {
+    robots = "a b c d e f g h i j".words().list()
+    for x, robot in robots { expect send("p PARK {robot} {x},0\n") == "p OK\n" }
+
+    for x, robot in robots { expect send("{robot} TRIP {robot} {x},1\n") == "" }
+
+    scenario()
+  })
+}
+
+test "eight searches run at once, and the oldest goes next"
+    with scenarios, Searches = SearchLog {}, Planning = SlowPlanner {} {
+  with_ten_searches(() => {
+    expect Searches.begun_so_far() == "a b c d e f g h"
+    Searches.end("c")
+    expect send("") == "c TRIP c 1 2,0 2,1\n"
+    expect Searches.begun_so_far() == "a b c d e f g h i"
+  })
+}
+
+test "a canceled search gives up its place at once"
+    with scenarios, Searches = SearchLog {}, Planning = SlowPlanner {} {
+  with_ten_searches(() => {
+    expect send("1 CANCEL c\n") == "c ERR canceled\n1 OK\n"
+    expect Searches.begun_so_far() == "a b c d e f g h i"
+    Searches.end("c")
+    Searches.end("i")
+    expect send("") == "i TRIP i 1 8,0 8,1\n"
+    expect send("2 PARK k 2,1\n") == "2 OK\n"
+  })
+}
+
+test "a search that's canceled in line never begins"
+    with scenarios, Searches = SearchLog {}, Planning = SlowPlanner {} {
+  with_ten_searches(() => {
+    expect send("1 CANCEL i\n") == "i ERR canceled\n1 OK\n"
+    expect Searches.begun_so_far() == "a b c d e f g h"
+    expect send("2 CANCEL a\n") == "a ERR canceled\n2 OK\n"
+    expect Searches.begun_so_far() == "a b c d e f g h j"
   })
 }

@@ -4,10 +4,27 @@ import shared_state
 import tasks
 import ./dispatcher { Job, SearchId }
 import ./planner
+import ./route { Route }
 import ./warehouse { Warehouse, updated }
 
 // Each search has its own timetable, so this bounds their memory. The others wait in line.
 const max_running = 8
+
+// Works out an attempt's plan. It's a port so that a test can make a search slow, or wrong.
+pub port Planning {
+  plan(job: Job) within forever -> Route?
+}
+
+default Planning = HelperThreads {}
+
+pub data HelperThreads {}
+
+pub HelperThreads is Planning {
+  fn plan(self, job: Job) -> Planning.plan {
+    outcome = cores.compute(() => planner.plan(job.fleet, job.search.robot, job.goal, job.earliest))
+    if outcome is some(plan) { :ok(plan) } else { :canceled }
+  }
+}
 
 pub fn run() {
   tasks.workers(
@@ -23,12 +40,11 @@ pub fn run() {
 }
 
 fn attempt(job: Job) {
-  outcome = tasks.cancel_when(
-    () => cores.compute(() => planner.plan(job.fleet, job.search.robot, job.goal, job.earliest)),
-    () => wait_until_closed(job.search),
-  )
-  plan = outcome else return  // The search was canceled, or the server is shutting down.
-  warehouse.update(dispatcher => dispatcher.finish(job.search, plan))
+  match tasks.cancel_when(() => Planning.plan(job), () => wait_until_closed(job.search)) {
+    :ok(plan) => warehouse.update(dispatcher => dispatcher.finish(job.search, plan))
+    :canceled | :timed_out => {}  // The search was canceled, or the server is shutting down.
+    :malformed => panic("the planner gave no answer")
+  }
 }
 
 fn wait_until_closed(search: SearchId) {
