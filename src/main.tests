@@ -1,7 +1,9 @@
 // These tests run the real main on a simulated network and clock.
+import sim
 import tasks
 import server/scenarios { checkpoint, close, send_sigterm, wait, write_bytes }
 import ./dispatcher { Job }
+import ./helpers { trip }
 import ./searching { Planning }
 
 // A corridor, with one bay in which a robot can let another pass.
@@ -224,5 +226,58 @@ test "a search that's canceled in line never begins"
     expect Searches.begun_so_far() == "a b c d e f g h"
     expect send("2 CANCEL a\n") == "a ERR canceled\n2 OK\n"
     expect Searches.begun_so_far() == "a b c d e f g h j"
+  })
+}
+
+// ## Searches that fail
+
+// Has a bug for each of these robots, and plans properly for the rest.
+data FaultyPlanner {}
+
+FaultyPlanner is Planning {
+  fn plan(self, job: Job) -> Planning.plan {
+    match job.search.robot {
+      "panics" => panic("a bug in the planner")
+      "stops_short" => :ok(trip(5, "0,0 1,0"))
+      "too_soon" => :ok(trip(4, "0,0 1,0 2,0"))
+      "jumps" => :ok(trip(5, "0,0 2,0"))
+      else => Planning.plan(job)
+    }
+  }
+}
+
+test "a search that panics or plans wrongly is answered, and reserves nothing"
+    with scenarios, Planning = FaultyPlanner {} {
+  robot = each("panics", "stops_short", "too_soon", "jumps")
+  sim.allow_panics(9)
+  with_server(corridor, () => {
+    expect send("1 PARK {robot} 0,0\n2 PARK bob 4,0\n") == "1 OK\n2 OK\n"
+    since = checkpoint()
+
+    // If each of these kept its place, the last wouldn't get one.
+    for _ in 0..9 {
+      expect send("3 TRIP {robot} 2,0 5\n") == "3 ERR search_failed\n"
+    }
+
+    expect since.was_logged("the search for {robot} was stopped")
+    expect send("4 STATUS\n") == "4 PARKED bob 4,0\n4 PARKED {robot} 0,0\n4 OK 0\n"
+    expect send("5 TRIP bob 2,0\n") == "5 TRIP bob 1 4,0 3,0 2,0\n"
+  })
+}
+
+test "whichever task is stopped, a trip's answer agrees with the reservations" with scenarios {
+  with_server(corridor, () => {
+    expect send("1 PARK ann 0,0\n") == "1 OK\n"
+    reply = simulate(only: [:task_panic], () => write_bytes("controller", "a TRIP ann 1,0\n", 1s))
+    if reply.is_closed() { close("controller") }
+    expect send("2 CANCEL ann\n") == "2 ERR no_search\n"
+
+    status = send("3 STATUS\n")
+    is_granted = status == "3 TRIP ann 1 0,0 1,0\n3 OK 0\n"
+    expect is_granted or status == "3 PARKED ann 0,0\n3 OK 0\n"
+
+    // The answer is lost only if it's the connection's own task that was stopped.
+    answer = if is_granted { "a TRIP ann 1 0,0 1,0\n" } else { "a ERR search_failed\n" }
+    expect reply.bytes() == answer or (reply.is_closed() and reply.bytes().is_empty())
   })
 }
