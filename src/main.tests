@@ -111,9 +111,19 @@ test "when a cancel races a search, the reservations agree with the replies" wit
 test "the next controller gets none of the last one's answers" with scenarios {
   with_server(corridor, () => {
     expect send("1 PARK ann 0,0\n") == "1 OK\n"
-    _ = simulate(only: [], () => send("a TRIP ann 1,0\ngoodbye\n"))
+    replies = simulate(only: [], () => send("a TRIP ann 1,0\ngoodbye\n"))
     close("controller")
     expect send("2 CANCEL ann\n") == "2 ERR no_search\n"
+
+    // The search may have ended first. Either its whole trip is reserved, or nothing is.
+    status = send("3 STATUS\n")
+    if status == "3 PARKED ann 0,0\n3 OK 0\n" {
+      expect replies == "* BYE bad_line\n"
+      expect send("4 PARK bob 1,0\n") == "4 OK\n"
+    } else {
+      expect status == "3 TRIP ann 1 0,0 1,0\n3 OK 0\n"
+      expect send("4 PARK bob 1,0\n") == "4 ERR reserved\n"
+    }
   })
 }
 
@@ -226,6 +236,54 @@ test "a search that's canceled in line never begins"
     expect Searches.begun_so_far() == "a b c d e f g h"
     expect send("2 CANCEL a\n") == "a ERR canceled\n2 OK\n"
     expect Searches.begun_so_far() == "a b c d e f g h j"
+  })
+}
+
+type Ending = closed | bad_line | long_line | idle
+
+test "however a connection ends, its searches reserve nothing, and its trips stay"
+    with scenarios, Searches = SearchLog {}, Planning = SlowPlanner {} {
+  with_ten_searches(() => {
+    Searches.end("a")
+    expect send("") == "a TRIP a 1 0,0 0,1\n"
+    match each(Ending.all) {
+      :closed => {}
+      :bad_line => expect send("goodbye\n") == "* BYE bad_line\n"
+      :long_line => expect send("x".repeat(300)) == "* BYE bad_line\n"
+      :idle => {
+        wait(65s)
+        expect send("") == "* BYE idle\n"
+      }
+    }
+
+    close("controller")
+    wait(1s)
+
+    // Eight searches were running, and j's was in line. Now j is free to ask, and gets a place.
+    Searches.end("j")
+    expect send("1 TRIP j 9,1\n") == "1 TRIP j 1 9,0 9,1\n"
+    expect send("2 RELEASE j\n") == "2 OK\n"
+
+    robots = "b c d e f g h i j".words().list()
+    for robot in robots { Searches.end(robot) }
+
+    expect send("") == ""
+    parked = List.filled_by(robots.size, i => "3 PARKED {robots[i]} {i + 1},0\n").join("")
+    expect send("3 STATUS\n") == "3 TRIP a 1 0,0 0,1\n{parked}3 OK 0\n"
+    expect send("4 PARK k 0,1\n5 PARK k 1,1\n") == "4 ERR reserved\n5 OK\n"
+  })
+}
+
+test "a plan that's spoiled during its search is planned again before it's answered"
+    with scenarios, Searches = SearchLog {}, Planning = SlowPlanner {} {
+  with_server("#.#\n...\n#.#\n", () => {
+    expect send("1 PARK ann 0,1\n2 PARK bob 1,0\n") == "1 OK\n2 OK\n"
+    expect send("a TRIP ann 2,1\n") + send("b TRIP bob 1,2\n") == ""
+    Searches.end("bob")
+    expect send("") == "b TRIP bob 1 1,0 1,1 1,2\n"
+    Searches.end("ann")
+    expect send("") == "a TRIP ann 2 0,1 1,1 2,1\n"
+    expect Searches.begun_so_far() == "ann bob ann"
   })
 }
 
