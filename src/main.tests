@@ -1,7 +1,7 @@
 // These tests run the real main on a simulated network and clock.
 import sim
 import tasks
-import server/scenarios { checkpoint, close, send_sigterm, wait, write_bytes }
+import server/scenarios { checkpoint, close, run_command, send_sigterm, wait, write_bytes }
 import ./dispatcher { Job }
 import ./helpers { trip }
 import ./searching { Planning }
@@ -135,6 +135,13 @@ test "a bad line closes the connection" with scenarios {
   })
 }
 
+test "a line may have 256 bytes, and no more" with scenarios {
+  with_server(corridor, () => {
+    expect send("1 STATUS".pad_end(256) + "\n") == "1 OK 0\n"
+    expect send("2 STATUS".pad_end(257) + "\n") == "* BYE bad_line\n"
+  })
+}
+
 test "there's one controller at a time, and the next one finds the same robots" with scenarios {
   with_server(corridor, () => {
     expect send("1 PARK ann 0,0\n") == "1 OK\n"
@@ -143,6 +150,14 @@ test "there's one controller at a time, and the next one finds the same robots" 
     close("controller")
     wait(1s)
     expect send("1 PARK ann 0,0\n2 PARK bob 1,0\n") == "1 ERR name_taken\n2 OK\n"
+  })
+}
+
+test "a controller keeps its place even before its first call" with scenarios {
+  with_server(corridor, () => {
+    expect send("") == ""
+    expect write_bytes("second", "1 PARK ann 0,0\n", 10s).bytes() == "* BYE full\n"
+    expect send("1 PARK ann 0,0\n") == "1 OK\n"
   })
 }
 
@@ -163,6 +178,18 @@ test "a shutdown doesn't wait for an idle controller" with scenarios {
     expect since.exit_codes() == [0]
     expect checkpoint().at - since.at < 1000
     expect send("") == "* BYE shutdown\n"
+  })
+}
+
+test "a floor that's missing or isn't valid ends the server" with scenarios {
+  (file, complaint) = each(
+    ("missing.txt", "missing.txt"),
+    ("uneven.txt", "line 2 of the floor isn't as long as the first"),
+  )
+  scenarios.run(main, autostart: false, files: [("uneven.txt", "..\n.\n".bytes)], () => {
+    outcome = run_command("--listen 127.0.0.1:8090 --floor {file}")
+    expect outcome.exit_code == 1 and outcome.stdout == ""
+    expect outcome.stderr.contains(complaint)
   })
 }
 
@@ -284,6 +311,17 @@ test "a plan that's spoiled during its search is planned again before it's answe
     Searches.end("ann")
     expect send("") == "a TRIP ann 2 0,1 1,1 2,1\n"
     expect Searches.begun_so_far() == "ann bob ann"
+  })
+}
+
+test "a shutdown doesn't wait for searches"
+    with scenarios, Searches = SearchLog {}, Planning = SlowPlanner {} {
+  with_ten_searches(() => {
+    since = checkpoint()
+    send_sigterm()
+    expect since.exit_codes() == [0]
+    expect checkpoint().at - since.at < 1000
+    expect send("") == "* BYE shutdown\n"
   })
 }
 
