@@ -43,6 +43,18 @@ test "a trip is answered with a timed path, and can be given back until it start
   })
 }
 
+test "a trip at the last tick that can be named holds its cells until then" with scenarios {
+  last = 1_000_000_000_000_000
+  with_server(corridor, () => {
+    expect send("1 PARK ann 0,0\n2 TRIP ann 2,0 {last}\n")
+      == "1 OK\n2 TRIP ann {last} 0,0 1,0 2,0\n"
+    expect send("3 PARK bob 1,0\n4 PARK bob 2,1\n") == "3 ERR reserved\n4 OK\n"
+    expect send("5 TRIP bob 1,0\n") == "5 ERR no_path\n"
+    expect send("6 TICK {last}\n7 RELEASE ann\n") == "6 OK\n7 ERR started\n"
+    expect send("8 TRIP bob 2,1\n") == "8 TRIP bob {last + 1} 2,1\n"
+  })
+}
+
 test "a robot that's removed frees its cell, but one with a trip can't be" with scenarios {
   with_server(corridor, () => {
     expect send("1 PARK ann 0,0\n2 TRIP ann 1,0\n") == "1 OK\n2 TRIP ann 1 0,0 1,0\n"
