@@ -11,8 +11,9 @@
 2. Two robots never swap cells in one tick.
 3. A parked robot keeps its cell until it leaves, so a trip that hasn't started can always be given back.
 4. A canceled search leaves no reservations behind.
-5. A granted path is one that the robot can drive: from where it stands to its goal, over open floor, at most a cell a tick, and starting in the future.
+5. A granted path is one that the robot can drive: from where it stands to its goal, over open floor, at most a cell a tick, and starting in the future, no earlier than the call asked.
 6. Each call is answered once. A spoiled plan is planned again, and the path in the answer is the one that's reserved.
+7. A call is refused only for a reason that's true, and a refused call changes no reservation.
 
 ## Other rules
 - A robot may enter a cell in the tick that another leaves it, unless the two swap.
@@ -22,6 +23,8 @@
 - A trip departs at the next tick at the earliest. Each time that its departure passes during the search, the next attempt looks twice as far ahead.
 - `no_path` means that no path arrived within 10,000 ticks of the earliest departure, given the reservations when the last attempt began. The server never moves a parked robot or changes a granted trip to make room.
 - Up to eight searches run at once, and the oldest goes next. Once one has been spoiled three times, later ones start no attempt until it's answered.
+- A search that panics, runs out of memory or comes back with a wrong plan gets `search_failed`, and isn't tried again. The log says why.
+- If there are several reasons to refuse a call, it's given the first in README.md's table.
 - The server doesn't check that tags are unique.
 - A controller that closes only its sending side has hung up, so its searches are canceled.
 - A floor that can't be read or isn't valid ends the server with exit code 1.

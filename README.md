@@ -46,18 +46,36 @@ A call is one line, which begins with a tag of the controller's choice. Its repl
 The limits are a floor of 512 by 512, 256 robots, 10,000 ticks for a trip and 10^15 for a tick. A tag or a robot's name has up to 32 ASCII letters, digits, `-` and `_`, and a line up to 256 bytes.
 
 ## What's proved
+**Reservations**
 - The reserved paths never put two robots in one cell, or swap two across an edge, at the present tick or any later one. That includes parked robots, and those that have arrived.
-- A finished plan is granted exactly when it departs in the future and conflicts with no reservation as they stand then. Granting it changes no other robot's path.
-- A trip can be given back exactly when it hasn't started. Its robot then keeps the cell that it's in.
-- Opening or canceling a search changes no reservation. A canceled search never reopens, and a plan that comes in for it changes nothing.
+- While a robot is parked or its trip hasn't started, no other is due in its cell. A trip can be given back exactly when it hasn't started, and its robot then keeps the cell that it's in.
+- A robot is parked exactly when its name is new, the fleet isn't full, and its cell is open floor that no robot is in or due in.
+
+**Calls**
+- A call is refused at once exactly when one of the table's reasons is true of it, leaving aside `no_path`, `canceled` and `search_failed`, which a search comes to later. The reason that's given is a true one, and a refused call changes no reservation and no search.
+- Any other call is carried out, and leaves other robots' reservations and searches alone. `STATUS` is answered with the reservations as they stand.
+- Each call gets one queued reply with its tag, or else one open search, which ends by queuing that reply. No reply is repeated, and none is dropped except by hanging up.
+- Opening or canceling a search changes no reservation, and nor does hanging up, which ends every search. A search that has ended never reopens, and a plan that comes in for it changes nothing.
+
+**Plans**
+- A finished plan that passes the checks below is granted exactly when its search is open, it departs in the future, and it conflicts with no reservation as they stand then. Granting it changes no other robot's path.
 - A search that reserves a path queues that path as its call's answer, and never queues one that it didn't reserve.
+- A plan that has gone stale leaves its search unanswered, and in line for another attempt at the same goal. If searches are waiting and none is running, asking for the next attempt gives one.
 
-Each grant also checks, as it runs, that the path begins where the robot stands, stays on open floor and never jumps.
+### Where the proofs stop
+They run from a call that has been parsed to a reply that's queued, and are about steps that don't panic. If a step panics, its changes are dropped, and its search gets `search_failed` or its connection is closed. They don't show that a search ever ends. They share three small definitions with the code, which are only tested: which cells are open, when a trip is over, and the path of a parked robot.
 
-The rest is only tested:
-- The planner finds the soonest path to the goal if there is one. It's compared with a plain search that tries every move at every tick.
-- Each call is answered once, whatever order plans finish in, and stale plans are planned again.
-- Each line is parsed and handed to the right rule, each reply is written correctly and in order, and a lost connection cancels its searches.
+### Checked on every grant
+The planner isn't proved, so each plan is checked as the server runs. Its robot has to be parked, and the path has to begin where that robot stands, end at the call's goal, depart no earlier than the call's tick, stay on open floor and never jump. A plan that fails gets `search_failed`.
+
+It's proved that these checks can't be got around: every path in an answer is such a path, every reserved path can be driven, and no change to the reservations moves a robot at the present tick or alters a trip that's under way.
+
+### Only tested
+- The planner finds the soonest path to the goal if there is one, so `no_path` is true. It's compared with a plain search that tries every move at every tick.
+- Every search is answered in the end, whatever order plans finish in. Each reply to a run of random calls is compared with a plain model's.
+- The floor and each line are read correctly, and each reply is written correctly and sent in order.
+- A connection that's closed, idle or sends a bad line has its searches canceled, and keeps its trips.
+- Eight searches run at once, the oldest goes next, and one that's canceled or fails gives up its place. These tests hold a search back or break it before it reaches its helper thread. Stopping that thread is left to Stet's library.
 - The built server routes 256 robots at once across the largest floor (test/run.stet), and holds 255 trips of the greatest length (slow/full_convoy.stet).
 
 ## How it's built
