@@ -357,7 +357,7 @@ FaultyPlanner is Planning {
 test "a search that panics or plans wrongly is answered, and reserves nothing"
     with scenarios, Planning = FaultyPlanner {} {
   robot = each("panics", "stops_short", "too_soon", "jumps")
-  sim.allow_panics(9)
+  sim.allow_panics(1000)  // A run with damaged input may repeat a call, and so its panic.
   with_server(corridor, () => {
     expect send("1 PARK {robot} 0,0\n2 PARK bob 4,0\n") == "1 OK\n2 OK\n"
     since = checkpoint()
@@ -370,6 +370,7 @@ test "a search that panics or plans wrongly is answered, and reserves nothing"
     expect since.was_logged("the search for {robot} was stopped")
     expect send("4 STATUS\n") == "4 PARKED bob 4,0\n4 PARKED {robot} 0,0\n4 OK 0\n"
     expect send("5 TRIP bob 2,0\n") == "5 TRIP bob 1 4,0 3,0 2,0\n"
+    expect sim.panic_count() == 9
   })
 }
 
