@@ -287,7 +287,12 @@ pub fn Dispatcher.finish(edit self, id: SearchId, plan: Route?) {
       some(proposed) if fits(old @fleet, id.robot, proposed) => {
         ends_search(old self, self, id.robot, :trip(id.robot, proposed))
       }
-      some(_) => @is_open(id) and not @searches[id.robot].is_running and @outbox == old @outbox
+      some(_) => {
+        @is_open(id)
+          and not @searches[id.robot].is_running
+          and @outbox == old @outbox
+          and identical(@fleet, old @fleet)
+      }
     }
   }
 
