@@ -48,6 +48,38 @@ test "a robot that's parked during a search spoils a plan through its cell" {
   expect dispatcher.complete(dispatcher.start()) == "a ERR no_path\n"
 }
 
+test "a search that found no path tries again if the way was cleared meanwhile" {
+  var dispatcher = crossing()
+  (blocking, clearing, depart) = each(
+    ("PARK cy 1,1", "REMOVE cy", 1),
+    ("TRIP bob 1,1", "RELEASE bob", 1),
+    ("PARK cy 1,1; TRIP cy 1,2", "TICK 1", 2),
+  )
+  for call in blocking.split(';') { _ = dispatcher.call("b {call}") }
+
+  if dispatcher.next_job() is some(blocker) { _ = dispatcher.complete(blocker) }
+
+  expect dispatcher.call("a TRIP ann 2,1") == ""
+  job = dispatcher.start()
+  expect dispatcher.call("c {clearing}") == "c OK\n"
+  expect dispatcher.complete(job) == ""
+  expect dispatcher.complete(dispatcher.start()) == "a TRIP ann {depart} 0,1 1,1 2,1\n"
+}
+
+test "a search that found no path by looking ahead tries the departures that it skipped" {
+  var dispatcher = crossing()
+  expect dispatcher.call("b TRIP bob 1,1 3") == ""
+  expect dispatcher.complete(dispatcher.start()) == "b TRIP bob 3 1,0 1,1\n"
+
+  expect dispatcher.call("a TRIP ann 2,1") == ""
+  late = dispatcher.start()
+  expect dispatcher.call("t TICK 1") + dispatcher.complete(late) == "t OK\n"
+
+  // This attempt departs at tick 3 or later, when Bob has the crossing. But tick 2 would still do.
+  expect dispatcher.complete(dispatcher.start()) == ""
+  expect dispatcher.complete(dispatcher.start()) == "a TRIP ann 2 0,1 1,1 2,1\n"
+}
+
 test "a search that's slower than the ticks plans further ahead, until it's in time" {
   var dispatcher = crossing()
   expect dispatcher.call("a TRIP ann 1,1") == ""
