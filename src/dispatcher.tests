@@ -292,8 +292,7 @@ fn Controller.answer(edit self, robot: Str, answer: Str) -> Text {
 }
 
 // Returns the reply that a finished plan should bring, which is nothing if it has gone stale.
-fn Controller.finish(edit self, robot: Str, plan: Route?) -> Text {
-  found = plan else return @answer(robot, "ERR no_path")
+fn Controller.finish(edit self, robot: Str, found: Route) -> Text {
   told = Told { depart: found.depart, cells: found.cells.map(cell => "{cell}") }
   if told.depart <= @now or @is_spoiled(robot, told) { return "" }
 
@@ -386,7 +385,26 @@ fn Controller.expect_end(
   cells = open_cells.words().map(cell_at)
   expect plan?.arrival() == soonest_arrival(job.fleet, robot, cells, job.goal, job.earliest)
   dispatcher.finish(job.search, plan)
-  expect dispatcher.replies() == if is_wanted { @finish(robot, plan) } else { "" }
+  replies = dispatcher.replies()
+  if not is_wanted {
+    expect replies == ""
+  } else if plan is some(found) {
+    expect replies == @finish(robot, found)
+  } else {
+    @expect_no_path_only_if_true(dispatcher.fleet, job, replies)
+  }
+}
+
+// A search that found nothing may try again, unless the attempt would be just the same.
+fn Controller.expect_no_path_only_if_true(edit self, fleet: Fleet, job: Job, replies: Str) {
+  robot = job.search.robot
+  soonest = max(@unanswered[robot].not_before, @now + 1)
+  if replies == "" {
+    expect job.fleet != fleet or job.earliest != soonest
+  } else {
+    expect replies == @answer(robot, "ERR no_path")
+    expect soonest_arrival(fleet, robot, open_cells.words().map(cell_at), job.goal, soonest) is none
+  }
 }
 
 test "however plans finish, robots never collide, and each call gets its one answer" (seed: u32) {
