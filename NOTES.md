@@ -21,7 +21,8 @@
 - A wait before the first move is given as a later departure. Later waits are made in the last cell before the obstacle.
 - A trip to the cell that the robot is in is granted, as a path of that one cell.
 - A trip departs at the next tick at the earliest. Each time that its departure passes during the search, the next attempt looks twice as far ahead.
-- `no_path` means that no path arrived within 10,000 ticks of the earliest departure, given the reservations when the last attempt began. The server never moves a parked robot or changes a granted trip to make room.
+- `no_path` means that no path arrives within 10,000 ticks of the last attempt's earliest departure, given the reservations when it's answered. So a search that found none tries again if it had looked past the next tick, or if a robot was removed, gave back a trip or set off meanwhile. The second counts as being spoiled.
+- The server never moves a parked robot or changes a granted trip to make room.
 - Up to eight searches run at once, and the oldest goes next. Once one has been spoiled three times, later ones start no attempt until it's answered.
 - A search that panics, runs out of memory or comes back with a wrong plan gets `search_failed`, and isn't tried again. The log says why.
 - If there are several reasons to refuse a call, it's given the first in README.md's table.

@@ -60,7 +60,8 @@ The limits are a floor of 512 by 512, 256 robots, 10,000 ticks for a trip and 10
 **Plans**
 - A finished plan that passes the checks below is granted exactly when its search is open, it departs in the future, and it conflicts with no reservation as they stand then. Granting it changes no other robot's path.
 - A search that reserves a path queues that path as its call's answer, and never queues one that it didn't reserve.
-- A plan that has gone stale leaves its search unanswered, and in line for another attempt at the same goal. If searches are waiting and none is running, asking for the next attempt gives one.
+- `no_path` is given only for an attempt that found nothing, and only if every trip that could be granted for the call then was open to that attempt too. It is given if nothing has changed and the attempt skipped no tick. That the planner overlooks no trip is only tested.
+- A result that has gone stale leaves its search unanswered, and in line for another attempt at the same goal. If searches are waiting and none is running, asking for the next attempt gives one.
 
 ### Where the proofs stop
 They run from a call that has been parsed to a reply that's queued, and are about steps that don't panic. If a step panics, its changes are dropped, and its search gets `search_failed` or its connection is closed. They don't show that a search ever ends. They share three small definitions with the code, which are only tested: which cells are open, when a trip is over, and the path of a parked robot.
@@ -71,7 +72,7 @@ The planner isn't proved, so each plan is checked as the server runs. Its robot 
 It's proved that these checks can't be got around: every path in an answer is such a path, every reserved path can be driven, and no change to the reservations moves a robot at the present tick or alters a trip that's under way.
 
 ### Only tested
-- The planner finds the soonest path to the goal if there is one, so `no_path` is true. It's compared with a plain search that tries every move at every tick.
+- The planner finds the soonest path to the goal if there is one within 10,000 ticks. It's compared with a plain search that tries every move at every tick, and so is each `no_path`, as it's answered.
 - Every search is answered in the end, whatever order plans finish in. Each reply to a run of random calls is compared with a plain model's.
 - The floor and each line are read correctly, and each reply is written correctly and sent in order.
 - A connection that's closed, idle or sends a bad line has its searches canceled, and keeps its trips.

@@ -274,26 +274,45 @@ fn Dispatcher.has_priority_before(self, serial: Int) -> Bool {
   )
 }
 
-// Takes an attempt's result. If the plan has gone stale, the search waits for another attempt. A
-// plan that's wrong in itself can only come from a bug in the planner, so that panics.
-pub fn Dispatcher.finish(edit self, id: SearchId, plan: Route?) {
+// Takes an attempt's result. If that has gone stale, the search waits for another attempt. A plan
+// that's wrong in itself can only come from a bug in the planner, so that panics.
+pub fn Dispatcher.finish(edit self, job: Job, plan: Route?) {
+  require job.fleet.now <= @fleet.now
+  require job.fleet.routes.has(job.search.robot), not job.fleet.has_trip(job.search.robot)
+
+  spec id = job.search
+
   // A search that was canceled leaves nothing behind.
   claim if not (old self).is_open(id) { identical(self, old self) }
 
   // A plan that fits is granted, and one that has gone stale leaves its search waiting, unanswered.
   claim if (old self).is_open(id) {
     match plan {
-      none => ends_search(old self, self, id.robot, :refused(:no_path))
+      none if not @is_open(id) => ends_search(old self, self, id.robot, :refused(:no_path))
       some(proposed) if fits(old @fleet, id.robot, proposed) => {
         ends_search(old self, self, id.robot, :trip(id.robot, proposed))
       }
-      some(_) => {
+      else => {
         @is_open(id)
           and not @searches[id.robot].is_running
           and @outbox == old @outbox
           and identical(@fleet, old @fleet)
       }
     }
+  }
+
+  // The answer is `no_path` only if the attempt could have found any trip that can be granted now.
+  claim if (old self).is_open(id) and plan is none and not @is_open(id) {
+    every trip: Route {
+      if was_asked_for(old self, id.robot, trip) and fits(old @fleet, id.robot, trip) {
+        trip.depart >= job.earliest and fits(job.fleet, id.robot, trip)
+      }
+    }
+  }
+
+  // And it is `no_path` if nothing has changed, and the attempt skipped no tick.
+  claim if (old self).is_open(id) and plan is none and identical(job.fleet, old @fleet) {
+    not @is_open(id) or job.earliest > max((old @searches)[id.robot].not_before, @fleet.now + 1)
   }
 
   // The only route that's ever reserved is the one that the controller is told of.
@@ -311,19 +330,33 @@ pub fn Dispatcher.finish(edit self, id: SearchId, plan: Route?) {
     }
   }
 
-  if not @is_open(id) { return }
-  found = plan else return @close_search(id.robot, :refused(:no_path))
-  if not @searches[id.robot].is_met_by(found) { panic("the plan is for another trip") }
+  if not @is_open(job.search) { return }
+  found = plan else return @finish_without_plan(job)
+  robot = job.search.robot
+  if not @searches[robot].is_met_by(found) { panic("the plan is for another trip") }
 
   // allow(slow-guard): checking that the plan is drivable costs far less than finding it did.
-  match @fleet.grant(id.robot, found) {
-    :granted => return @close_search(id.robot, :trip(id.robot, found))
-    :spoiled => @searches[id.robot].times_spoiled += 1
+  match @fleet.grant(robot, found) {
+    :granted => return @close_search(robot, :trip(robot, found))
+    :spoiled => @searches[robot].times_spoiled += 1
     // If ticks came faster than a search could end, the same lead would be too short every time.
-    :late => @searches[id.robot].lead *= 2
+    :late => @searches[robot].lead *= 2
   }
 
-  @searches[id.robot].is_running = false
+  @searches[robot].is_running = false
+}
+
+// Finding no path can go stale too, so it's the answer only if another attempt could do no better.
+fn Dispatcher.finish_without_plan(edit self, job: Job) {
+  robot = job.search.robot
+  has_made_room = @fleet.has_made_room_since(job.fleet)
+  skipped_ticks = job.earliest > max(@searches[robot].not_before, @fleet.now + 1)
+  if not has_made_room and not skipped_ticks { return @close_search(robot, :refused(:no_path)) }
+
+  // Robots that kept setting off could otherwise put off the answer forever.
+  if has_made_room { @searches[robot].times_spoiled += 1 }
+  if skipped_ticks { @searches[robot].lead = 1 }
+  @searches[robot].is_running = false
 }
 
 // The robot's search is over, and the one new reply is this answer to its call.

@@ -16,7 +16,7 @@ fn Dispatcher.call(edit self, line: Str) -> Text {
 fn Dispatcher.start(edit self) -> Job { @next_job() else panic("no search is waiting") }
 
 fn Dispatcher.complete(edit self, job: Job) -> Text {
-  @finish(job.search, planner.plan(job.fleet, job.search.robot, job.goal, job.earliest))
+  @finish(job, planner.plan(job.fleet, job.search.robot, job.goal, job.earliest))
   @replies()
 }
 
@@ -78,6 +78,30 @@ test "a search that found no path by looking ahead tries the departures that it 
   // This attempt departs at tick 3 or later, when Bob has the crossing. But tick 2 would still do.
   expect dispatcher.complete(dispatcher.start()) == ""
   expect dispatcher.complete(dispatcher.start()) == "a TRIP ann 2 0,1 1,1 2,1\n"
+}
+
+test "no_path stands if other robots have only taken more room meanwhile" {
+  var dispatcher = crossing()
+  expect dispatcher.call("p PARK cy 1,1") + dispatcher.call("a TRIP ann 2,1") == "p OK\n"
+  job = dispatcher.start()
+  expect dispatcher.call("c TRIP cy 1,2 5") + dispatcher.call("t TICK 4") == "t OK\n"
+  expect dispatcher.complete(dispatcher.start()) == "c TRIP cy 5 1,1 1,2\n"
+  expect dispatcher.complete(job) == "a ERR no_path\n"
+}
+
+test "robots that keep setting off don't put off a no_path forever" {
+  var dispatcher = crossing()
+  expect dispatcher.call("p PARK cy 2,1") + dispatcher.call("a TRIP ann 2,1") == "p OK\n"
+  for lap, goal in ["1,2", "1,0", "1,2"] {
+    anns = dispatcher.start()
+    expect dispatcher.call("b TRIP bob {goal}") == ""
+    expect dispatcher.complete(dispatcher.start()).starts_with("b TRIP bob {3 * lap + 1} ")
+    expect dispatcher.call("t TICK {3 * lap + 3}") + dispatcher.complete(anns) == "t OK\n"
+  }
+
+  last_try = dispatcher.start()
+  expect dispatcher.call("b TRIP bob 1,0") == "" and dispatcher.next_job() is none
+  expect dispatcher.call("t TICK 12") + dispatcher.complete(last_try) == "t OK\na ERR no_path\n"
 }
 
 test "a search that's slower than the ticks plans further ahead, until it's in time" {
@@ -148,7 +172,7 @@ fn answer_from(plan: Route) -> Text? {
   tasks.isolated(() => {
     var dispatcher = crossing()
     expect dispatcher.call("a TRIP ann 1,1 5") == ""
-    dispatcher.finish(dispatcher.start().search, plan)
+    dispatcher.finish(dispatcher.start(), plan)
     dispatcher.replies()
   }) catch _ {
     none
@@ -210,7 +234,7 @@ test "hanging up cancels the searches and drops unsent replies, but keeps the tr
   expect dispatcher.call("a TRIP ann 2,1") + dispatcher.call("b TRIP bob 1,2") == ""
   anns = dispatcher.start()
   bobs = dispatcher.start()
-  dispatcher.finish(anns.search, planner.plan(anns.fleet, "ann", anns.goal, anns.earliest))
+  dispatcher.finish(anns, planner.plan(anns.fleet, "ann", anns.goal, anns.earliest))
 
   dispatcher.hang_up()
   expect dispatcher.complete(bobs) == "" and dispatcher.next_job() is none
@@ -384,7 +408,7 @@ fn Controller.expect_end(
   plan = planner.plan(job.fleet, robot, job.goal, job.earliest)
   cells = open_cells.words().map(cell_at)
   expect plan?.arrival() == soonest_arrival(job.fleet, robot, cells, job.goal, job.earliest)
-  dispatcher.finish(job.search, plan)
+  dispatcher.finish(job, plan)
   replies = dispatcher.replies()
   if not is_wanted {
     expect replies == ""

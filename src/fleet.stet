@@ -124,6 +124,33 @@ pub fn Fleet.grant(edit self, robot: Str, plan: Route) -> Verdict {
   :granted
 }
 
+// Whether a robot may have got out of the way since `before`: by being removed, by giving back its
+// trip, or by setting off from the cell that it kept.
+pub fn Fleet.has_made_room_since(self, before: Fleet) -> Bool {
+  claim if identical(self, before) { not result }
+
+  // If none has, any plan that fits now would have fitted then.
+  claim if not result and before.now <= @now {
+    every robot, _ in before.routes {
+      every plan: Route {
+        if not before.has_trip(robot)
+            and plan.cells[0] == position(@routes[robot], @now)
+            and fits(self, robot, plan) {
+          fits(before, robot, plan)
+        }
+      }
+    }
+  }
+
+  before.routes.any((robot, was) => {
+    current = @routes.get(robot) else return true
+    if current == was { return was.has_started(@now) != was.has_started(before.now) }
+
+    // A robot that was parked stays in the way until its new trip starts.
+    before.has_trip(robot) or current.has_started(@now) or current.origin() != was.goal()
+  })
+}
+
 // Drops a trip that hasn't started. There's no need to look at the other robots, since none of them
 // was allowed to plan through this one's cell.
 pub fn Fleet.give_back(edit self, robot: Str) {

@@ -41,7 +41,7 @@ pub fn run() {
 
 fn attempt(job: Job) {
   match tasks.cancel_when(() => Planning.plan(job), () => wait_until_closed(job.search)) {
-    :ok(plan) => warehouse.update(dispatcher => dispatcher.finish(job.search, plan))
+    :ok(plan) => warehouse.update(dispatcher => dispatcher.finish(job, plan))
     :canceled | :timed_out => {}  // The search was canceled, or the server is shutting down.
     :malformed => panic("the planner gave no answer")
   }
