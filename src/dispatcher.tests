@@ -168,10 +168,10 @@ test "a search that's stopped is answered, and its robot can ask again" {
 }
 
 // Ann asks to go to the crossing at tick 5 or later. Returns none if `finish` panics at the plan.
-fn answer_from(plan: Route) -> Text? {
+fn answer_from(plan: Route, now: Tick = 0) -> Text? {
   tasks.isolated(() => {
     var dispatcher = crossing()
-    expect dispatcher.call("a TRIP ann 1,1 5") == ""
+    expect dispatcher.call("t TICK {now}") + dispatcher.call("a TRIP ann 1,1 5") == "t OK\n"
     dispatcher.finish(dispatcher.start(), plan)
     dispatcher.replies()
   }) catch _ {
@@ -195,6 +195,16 @@ test "a plan that departs too soon, has a wrong end or can't be driven is never 
     trip(5, "0,1 0,2 1,2 1,1"),
   )
   expect answer_from(plan) is none
+}
+
+test "a plan that runs into a robot that was there all along isn't taken for a stale one" {
+  sim.allow_panics(1)
+  expect answer_from(trip(5, "0,1 1,1 1,0 1,1")) is none
+}
+
+test "a plan whose departure had passed before its attempt began isn't taken for a late one" {
+  sim.allow_panics(1)
+  expect answer_from(trip(5, "0,1 1,1"), now: 5) is none
 }
 
 test "a canceled search reserves nothing, even if its plan comes in afterward" {
