@@ -301,6 +301,11 @@ pub fn Dispatcher.finish(edit self, job: Job, plan: Route?) {
     }
   }
 
+  // A plan is made again only if it was good when its attempt began, or it would never end.
+  claim if plan is some(stale) and @is_open(id) {
+    stale.depart >= job.earliest and fits(job.fleet, id.robot, stale)
+  }
+
   // The answer is `no_path` only if the attempt could have found any trip that can be granted now.
   claim if (old self).is_open(id) and plan is none and not @is_open(id) {
     every trip: Route {
