@@ -67,7 +67,7 @@ The limits are a floor of 512 by 512, 256 robots, 10,000 ticks for a trip and 10
 They run from a call that has been parsed to a reply that's queued, and are about steps that don't panic. If a step panics, its changes are dropped, and its search gets `search_failed` or its connection is closed. They don't show that a search ever ends. They share three small definitions with the code, which are only tested: which cells are open, when a trip is over, and the path of a parked robot.
 
 ### Checked on every grant
-The planner isn't proved, so each plan is checked as the server runs. Its robot has to be parked, and the path has to begin where that robot stands, end at the call's goal, depart no earlier than the call's tick, stay on open floor and never jump. A plan that fails gets `search_failed`.
+The planner isn't proved, so each plan is checked as the server runs. Its robot has to be parked, and the path has to begin where that robot stands, end at the call's goal, depart no earlier than the call's tick, stay on open floor and never jump. A plan that fails gets `search_failed`. A plan that can't be granted is also checked against the reservations that its attempt began with, and gets `search_failed` if it didn't fit those either.
 
 It's proved that these checks can't be got around: every path in an answer is such a path, every reserved path can be driven, and no change to the reservations moves a robot at the present tick or alters a trip that's under way.
 

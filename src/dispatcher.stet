@@ -34,6 +34,11 @@ pub data SearchId { robot: Text, serial: Int }
 // One attempt at a search.
 pub data Job { search: SearchId, fleet: Fleet, goal: Cell, earliest: Tick }
 
+// Whether the plan could have been granted if nothing had changed during the attempt.
+fn Job.allows(self, plan: Route) -> Bool {
+  plan.depart >= @earliest and @fleet.has_room_for(@search.robot, plan)
+}
+
 pub type Dispatcher {
   fleet: Fleet,
   searches: Map<Text, Search> = Map(),  // by robot
@@ -277,7 +282,7 @@ fn Dispatcher.has_priority_before(self, serial: Int) -> Bool {
 // Takes an attempt's result. If that has gone stale, the search waits for another attempt. A plan
 // that's wrong in itself can only come from a bug in the planner, so that panics.
 pub fn Dispatcher.finish(edit self, job: Job, plan: Route?) {
-  require job.fleet.now <= @fleet.now
+  require job.fleet.now <= @fleet.now, job.fleet.now < job.earliest
   require job.fleet.routes.has(job.search.robot), not job.fleet.has_trip(job.search.robot)
 
   spec id = job.search
@@ -348,6 +353,7 @@ pub fn Dispatcher.finish(edit self, job: Job, plan: Route?) {
     :late => @searches[robot].lead *= 2
   }
 
+  if not job.allows(found) { panic("the plan didn't fit even when its attempt began") }
   @searches[robot].is_running = false
 }
 

@@ -34,7 +34,7 @@ pub fn Fleet.has_trip(self, robot: Str) -> Bool {
 }
 
 // Whether the robot could follow `wanted` without getting in any other's way.
-fn Fleet.has_room_for(self, robot: Str, wanted: Route) -> Bool {
+pub fn Fleet.has_room_for(self, robot: Str, wanted: Route) -> Bool {
   claim result == has_room(self, robot, wanted)
 
   @routes.all((other, theirs) => other == robot or not route.conflict(wanted, theirs, @now))
