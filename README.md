@@ -62,9 +62,10 @@ The limits are a floor of 512 by 512, 256 robots, 10,000 ticks for a trip and 10
 - A search that reserves a path queues that path as its call's answer, and never queues one that it didn't reserve.
 - `no_path` is given only for an attempt that found nothing, and only if every trip that could be granted for the call then was open to that attempt too. It is given if nothing has changed and the attempt skipped no tick. That the planner overlooks no trip is only tested.
 - A result that has gone stale leaves its search unanswered, and in line for another attempt at the same goal. If searches are waiting and none is running, asking for the next attempt gives one.
+- Starting an attempt changes no reservation and no reply, and ending one changes no other robot's search.
 
 ### Where the proofs stop
-They run from a call that has been parsed to a reply that's queued, and are about steps that don't panic. If a step panics, its changes are dropped, and its search gets `search_failed` or its connection is closed. They don't show that a search ever ends. They share three small definitions with the code, which are only tested: which cells are open, when a trip is over, and the path of a parked robot.
+They run from a call that has been parsed to a reply that's queued, and are about steps that don't panic. If a step panics, its changes are dropped, and its search gets `search_failed` or its connection is closed. They don't show that a search ever ends. They share four small definitions with the code, which are only tested: which cells are open, when a trip is over, the path of a parked robot, and whether an attempt's search is still open.
 
 ### Checked on every grant
 The planner isn't proved, so each plan is checked as the server runs. Its robot has to be parked, and the path has to begin where that robot stands, end at the call's goal, depart no earlier than the call's tick, stay on open floor and never jump. A plan that fails gets `search_failed`. A plan that can't be granted is also checked against the reservations that its attempt began with, and gets `search_failed` if it didn't fit those either.

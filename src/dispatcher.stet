@@ -242,7 +242,7 @@ pub fn Dispatcher.is_open(self, id: SearchId) -> Bool {
 
 // Starts an attempt at the oldest search that's waiting for one.
 pub fn Dispatcher.next_job(edit self) -> Job? {
-  claim identical(@fleet, old @fleet)
+  claim identical(@fleet, old @fleet) and identical(@outbox, old @outbox)
   claim if result is some(job) {
     @is_open(job.search)
       and identical(job.fleet, @fleet)
@@ -286,6 +286,8 @@ pub fn Dispatcher.finish(edit self, job: Job, plan: Route?) {
   require job.fleet.routes.has(job.search.robot), not job.fleet.has_trip(job.search.robot)
 
   spec id = job.search
+
+  claim keeps_other_searches(old self, self, id.robot)
 
   // A search that was canceled leaves nothing behind.
   claim if not (old self).is_open(id) { identical(self, old self) }
@@ -370,6 +372,12 @@ fn Dispatcher.finish_without_plan(edit self, job: Job) {
   @searches[robot].is_running = false
 }
 
+spec fn keeps_other_searches(before: Dispatcher, after: Dispatcher, robot: Str) -> Bool {
+  every other: Text {
+    other == robot or after.searches.get(other) == before.searches.get(other)
+  }
+}
+
 // The robot's search is over, and the one new reply is this answer to its call.
 spec fn ends_search(before: Dispatcher, after: Dispatcher, robot: Str, answer: Answer) -> Bool {
   before.searches.get(robot) is some(search)
@@ -389,7 +397,7 @@ spec fn was_asked_for(dispatcher: Dispatcher, robot: Str, trip: Route) -> Bool {
 
 // Answers a search whose attempt was stopped, since another would most likely be stopped too.
 pub fn Dispatcher.abandon(edit self, id: SearchId) {
-  claim identical(@fleet, old @fleet)
+  claim identical(@fleet, old @fleet) and keeps_other_searches(old self, self, id.robot)
   claim if (old self).is_open(id) {
     ends_search(old self, self, id.robot, :refused(:search_failed))
   } else {
