@@ -41,7 +41,7 @@ A call is one line, which begins with a tag of the controller's choice. Its repl
 - **Let robots act on a tick only after its `TICK` is answered.** Every trip that departs at that tick is sent before that reply.
 - **A robot has one search or one trip at a time,** and is otherwise `busy`. If `CANCEL` gets `no_search` because the trip was just granted, `RELEASE` it.
 - **There's one connection at a time.** When it ends, its searches are canceled and its trips stay. After reconnecting, ask for `STATUS` before the next `TICK`, since a trip may have been granted whose reply was lost.
-- **The server hangs up** with `* BYE` and a reason: `full` to a second controller, `idle` after a minute without a call (repeating the current `TICK` will do), `bad_line`, or `shutdown`.
+- **The server hangs up** with `* BYE` and a reason: `full` to a second controller, `idle` after a minute without a call (repeating the current `TICK` will do), `bad_line`, or `shutdown`. Make the first call within five seconds, or the next client to connect takes the place, and this one gets `full`.
 
 The limits are a floor of 512 by 512, 256 robots, 10,000 ticks for a trip and 10^15 for a tick. A tag or a robot's name has up to 32 ASCII letters, digits, `-` and `_`, and a line up to 256 bytes.
 

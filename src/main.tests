@@ -165,11 +165,23 @@ test "there's one controller at a time, and the next one finds the same robots" 
   })
 }
 
-test "a controller keeps its place even before its first call" with scenarios {
+test "a controller keeps its place for a few seconds before its first call" with scenarios {
   with_server(corridor, () => {
     expect send("") == ""
     expect write_bytes("second", "1 PARK ann 0,0\n", 10s).bytes() == "* BYE full\n"
     expect send("1 PARK ann 0,0\n") == "1 OK\n"
+  })
+}
+
+test "after five seconds, only a connection that has made a call keeps its place" with scenarios {
+  with_server(corridor, () => {
+    expect send("") == ""
+    wait(6s)
+    expect write_bytes("second", "1 PARK ann 0,0\n", 1s).bytes() == "1 OK\n"
+    expect send("") == "* BYE full\n"
+
+    wait(50s)
+    expect write_bytes("third", "1 PARK bob 1,0\n", 1s).bytes() == "* BYE full\n"
   })
 }
 
