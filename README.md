@@ -40,7 +40,7 @@ A call is one line, which begins with a tag of the controller's choice. Its repl
 - **A path** has a cell for each tick from `depart` on, so a repeated cell is a wait. The robot then stays in the last cell. A trip has *started* once time reaches `depart`, and until then no other robot may plan through its first cell.
 - **Let robots act on a tick only after its `TICK` is answered.** Every trip that departs at that tick is sent before that reply.
 - **A robot has one search or one trip at a time,** and is otherwise `busy`. If `CANCEL` gets `no_search` because the trip was just granted, `RELEASE` it.
-- **There's one connection at a time.** When it ends, its searches are canceled and its trips stay. After reconnecting, ask for `STATUS` before the next `TICK`, since a trip may have been granted whose reply was lost.
+- **There's one connection at a time.** When it ends, or the controller closes just its sending side, its searches are canceled and its trips stay. After reconnecting, ask for `STATUS` before the next `TICK`, since a trip may have been granted whose reply was lost.
 - **The server hangs up** with `* BYE` and a reason: `full` to a second controller, `idle` after a minute without a call (repeating the current `TICK` will do), `bad_line`, or `shutdown`. Make the first call within five seconds, or the next client to connect takes the place, and this one gets `full`.
 
 The limits are a floor of 512 by 512, 256 robots, 10,000 ticks for a trip and 10^15 for a tick. A tag or a robot's name has up to 32 ASCII letters, digits, `-` and `_`, and a line up to 256 bytes.
@@ -76,7 +76,7 @@ It's proved that these checks can't be got around: every path in an answer is su
 - The planner finds the soonest path to the goal if there is one within 10,000 ticks. It's compared with a plain search that tries every move at every tick, and so is each `no_path`, as it's answered.
 - Every search is answered in the end, whatever order plans finish in. Each reply to a run of random calls is compared with a plain model's.
 - The floor and each line are read correctly, and each reply is written correctly and sent in order.
-- A connection that's closed, idle or sends a bad line has its searches canceled, and keeps its trips.
+- A connection that's closed, half closed, idle or sends a bad line has its searches canceled, and keeps its trips.
 - Eight searches run at once, the oldest goes next, and one that's canceled or fails gives up its place. These tests hold a search back or break it before it reaches its helper thread. Stopping that thread is left to Stet's library.
 - The built server routes 256 robots at once across the largest floor (test/run.stet), and holds 255 trips of the greatest length (slow/full_convoy.stet).
 

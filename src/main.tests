@@ -1,4 +1,5 @@
 // These tests run the real main on a simulated network and clock.
+import net
 import sim
 import tasks
 import server/scenarios { checkpoint, close, run_command, send_sigterm, wait, write_bytes }
@@ -322,6 +323,28 @@ test "however a connection ends, its searches reserve nothing, and its trips sta
     parked = List.filled_by(robots.size, i => "3 PARKED {robots[i]} {i + 1},0\n").join("")
     expect send("3 STATUS\n") == "3 TRIP a 1 0,0 0,1\n{parked}3 OK 0\n"
     expect send("4 PARK k 0,1\n5 PARK k 1,1\n") == "4 ERR reserved\n5 OK\n"
+  })
+}
+
+test "closing only the sending side cancels the searches, and keeps the trips"
+    with scenarios, Searches = SearchLog {}, Planning = SlowPlanner {} {
+  with_server(corridor, () => {
+    // A scene's own connections can only be closed whole, so this one is a plain socket.
+    socket = net.connect("127.0.0.1", 8090)
+    Searches.end("ann")
+    calls = "1 PARK ann 0,0\n2 PARK bob 4,0\na TRIP ann 1,0\nb TRIP bob 3,0\n"
+    expect Net.write(socket, calls) is :sent
+    wait(1s)
+    expect socket.next()?.utf8_lossy() == "1 OK\n2 OK\na TRIP ann 1 0,0 1,0\n"
+    expect Searches.begun_so_far() == "ann bob"
+
+    Net.shutdown(socket)
+    wait(1s)
+    Searches.end("bob")
+    wait(1s)
+    expect socket.next() is none
+    expect send("3 CANCEL bob\n") == "3 ERR no_search\n"
+    expect send("4 STATUS\n") == "4 TRIP ann 1 0,0 1,0\n4 PARKED bob 4,0\n4 OK 0\n"
   })
 }
 
