@@ -3,10 +3,16 @@ import ./floor { Cell, Floor }
 
 pub type Tick = Int where 0 <= it <= 1 << 60
 
+// A cell to visit on the way. If it's served at tick t, the robot is there from t to `t + stay`.
+pub data Stop { cell: Cell, stay: Tick }
+
 // A robot is in `cells[i]` at tick `depart + i`. It's in the first cell until then, and stays in
 // the last one forever. So a parked robot has a route too, of just one cell.
-pub type Route { pub readonly depart: Tick, pub readonly cells: Frozen<List<Cell>> }
-  where cells.size >= 1
+pub type Route {
+  pub readonly depart: Tick,
+  pub readonly cells: Frozen<List<Cell>>,
+  pub readonly stop_ticks: List<Int> = [],  // when each of its trip's stops is served
+} where cells.size >= 1
 
 pub fn Route.new(depart: Tick, take cells: List<Cell>) -> Route {
   require cells.size >= 1
@@ -51,6 +57,77 @@ pub spec fn can_drive(route: Route, ground: Floor) -> Bool {
 pub spec fn position(route: Route, tick: Int) -> Cell {
   route.cells[min(max(tick - route.depart, 0), route.cells.size - 1)]
 }
+
+// ## Stops
+
+// The same path, with the earliest tick for each stop. Returns none if it doesn't serve them all.
+pub fn Route.with_stops(self, stops: [Stop]) -> Route? {
+  var stop_ticks = List<Int>(), since: Int = @depart
+  for stop in stops {
+    tick = try @first_service(stop, since)
+    stop_ticks.push(tick)
+    since = tick + stop.stay
+  }
+
+  Route { ..self, stop_ticks }
+}
+
+pub fn Route.serves(self, stops: [Stop]) -> Bool {
+  claim result == serves_in_order(self, stops)
+
+  if @stop_ticks.size != stops.size { return false }
+  var since: Int = @depart
+  for i, stop in stops {
+    if @first_service(stop, since) != @stop_ticks[i] { return false }
+    since = @stop_ticks[i] + stop.stay
+  }
+
+  true
+}
+
+fn Route.first_service(self, stop: Stop, since: Int) -> Int? {
+  claim match result {
+    some(served) => is_first_service(self, stop, since, served)
+    none => every tick: Int { tick < since or not is_served_at(self, stop, tick) }
+  }
+
+  var first = since
+  for tick in since..@arrival() + 1 {
+    invariant since <= first <= tick and tick - first <= stop.stay
+    invariant every during in first..tick { position(self, during) == stop.cell }
+    invariant every sooner in since..first { not is_served_at(self, stop, sooner) }
+
+    if @at(tick) != stop.cell {
+      first = tick + 1
+    } else if tick - first == stop.stay {
+      return first
+    }
+  }
+
+  none
+}
+
+// Each stop has a tick, which is the first that serves it once the stop before it is over.
+pub spec fn serves_in_order(route: Route, stops: [Stop]) -> Bool {
+  route.stop_ticks.size == stops.size and every i, stop in stops {
+    since = if i == 0 { route.depart } else { route.stop_ticks[i - 1] + stops[i - 1].stay }
+    is_first_service(route, stop, since, route.stop_ticks[i])
+  }
+}
+
+spec fn is_first_service(route: Route, stop: Stop, since: Int, tick: Int) -> Bool {
+  tick >= since
+    and is_served_at(route, stop, tick)
+    and every sooner in since..tick { not is_served_at(route, stop, sooner) }
+}
+
+// The robot is in the stop's cell for the whole stay, and its trip doesn't end before that does.
+spec fn is_served_at(route: Route, stop: Stop, tick: Int) -> Bool {
+  tick + stop.stay < route.depart + route.cells.size
+    and every during in tick..tick + stop.stay + 1 { position(route, during) == stop.cell }
+}
+
+// ## Conflicts
 
 // The robots aren't in one cell at `tick`, and don't swap cells on their way to the next. One whose
 // trip hasn't started by `now` also keeps its first cell, since the trip may yet be given back.

@@ -1,4 +1,4 @@
-import ./helpers { cell_at, trip }
+import ./helpers { cell_at, stops_at, trip }
 
 test "a robot stands in its first cell before a trip, and in its last one afterward" {
   route = trip(2, "0,0 1,0 1,0 2,0")
@@ -38,4 +38,30 @@ test "a robot keeps its first cell until its trip has started" {
 
 test "the past doesn't matter" {
   expect not conflict(trip(0, "0,1 1,1 2,1"), Route.parked(cell_at("1,1")), 2)
+}
+
+// It's in 1,0 at tick 6, and again from 8 to 10.
+fn there_and_back() -> Route { trip(5, "0,0 1,0 2,0 1,0 1,0 1,0 0,0") }
+
+test "each stop is served at the earliest tick that's in turn, and leaves time for its stay" {
+  (stops, ticks): (Str, List<Int>) = each(
+    ("", []),
+    ("1,0:0", [6]),
+    ("1,0:1", [8]),
+    ("2,0:0 1,0:0", [7, 8]),
+    ("1,0:1 1,0:1 1,0:0", [8, 9, 10]),
+    ("0,0:0 0,0:0 2,0:0 0,0:0", [5, 5, 7, 11]),
+  )
+  route = there_and_back().with_stops(stops_at(stops)) else panic("the stops are served")
+  expect route.stop_ticks == ticks and route.serves(stops_at(stops))
+}
+
+test "a stop isn't served out of turn, too briefly, or by standing still outside the trip" {
+  stops = stops_at(each("3,0:0", "1,0:1 2,0:0", "1,0:3", "1,0:2 1,0:1", "0,0:1"))
+  expect there_and_back().with_stops(stops) is none
+}
+
+test "a route doesn't serve its stops at ticks that are wrong, late, missing or extra" {
+  stop_ticks: List<Int> = each([6], [7], [9], [], [8, 8])
+  expect not Route { ..there_and_back(), stop_ticks }.serves(stops_at("1,0:1"))
 }
