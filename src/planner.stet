@@ -1,49 +1,89 @@
 // Finds the route that arrives soonest, by an A* search through space and time.
 //
 // At each tick a robot may move or wait. It can wait in a cell for as long as the cell's gap lasts,
-// so only its earliest arrival in each gap matters. The search visits a gap at most once, and that
-// bounds its work however long the waits are.
+// so only its earliest arrival in each gap matters. The search visits a gap at most once on each
+// leg of the trip, and that bounds its work however long the waits are.
+//
+// Leg i heads for stop i, and the last leg for the goal. They're all searched together, since the
+// first chance at a stop may lead nowhere.
 //
 // It only proposes a route. `Fleet.grant` decides whether that's safe.
 import ./fleet { Fleet }
 import ./floor { Cell }
-import ./route { Route, Tick }
+import ./route { Route, Stop, Tick }
 import ./timetable { Gap, Timetable, end_of_time }
 
 // A trip has to arrive within this many ticks of its earliest departure, which bounds its size.
 pub const max_trip_ticks = 10_000
 
-// The soonest known way into a gap, and the index of the gap that it comes from.
+// Where a leg ends, and the fewest ticks that the trip can take from there, stays included.
+data Leg { end: Cell, ticks_after: Int }
+
+// A place is a gap on a leg, and is numbered `leg * gaps.size + gap`. This is the soonest known way
+// into one, and the place that it comes from.
 data Entry { tick: Int = end_of_time, from: Int? = none }
 
-// A gap to go on from. No route through it can reach the goal before `estimate`.
-data Candidate { gap: Int, tick: Int, estimate: Int }
+// A place to go on from. No route through it can end the trip before `estimate`.
+data Candidate { place: Int, tick: Int, estimate: Int }
 
 // Among equals, the one that has got further goes first, so an open floor isn't flooded.
 fn is_more_promising(a: Candidate, b: Candidate) -> Bool {
   a.estimate < b.estimate or (a.estimate == b.estimate and a.tick > b.tick)
 }
 
-// Plans for a parked robot, which may depart at `earliest` or later, and then stays at `goal`.
-pub fn plan(fleet: Fleet, robot: Str, goal: Cell, earliest: Tick) -> Route? {
+fn legs_of(stops: [Stop], goal: Cell) -> List<Leg> {
+  var legs: List<Leg> = [Leg { end: goal, ticks_after: 0 }]
+  for stop in stops.reversed() {
+    legs.insert(0, Leg { end: stop.cell, ticks_after: stop.stay + legs[0].ticks_from(stop.cell) })
+  }
+
+  legs
+}
+
+// The fewest ticks that the rest of the trip can take, for a robot that's on this leg.
+fn Leg.ticks_from(self, cell: Cell) -> Int { floor.distance(cell, @end) + @ticks_after }
+
+type Frontier { entries: List<Entry>, candidates: Heap<Candidate> = Heap() }
+
+// Keeps a way into a place, if it's the soonest so far.
+fn Frontier.offer(edit self, place: Int, entry: Entry, ticks_left: Int) {
+  if entry.tick >= @entries[place].tick { return }
+  @entries[place] = entry
+  candidate = Candidate { place, tick: entry.tick, estimate: entry.tick + ticks_left }
+  @candidates.push(candidate, is_more_promising)
+}
+
+// Plans for a parked robot, which may depart at `earliest` or later. It serves the stops in order,
+// and then stays at `goal`.
+pub fn plan(fleet: Fleet, robot: Str, stops: [Stop], goal: Cell, earliest: Tick) -> Route? {
   require fleet.routes.has(robot), not fleet.has_trip(robot), earliest > fleet.now
 
   ground = fleet.floor
   table = Timetable(fleet, robot, earliest)
+  gap_count = table.gaps.size
+  legs = legs_of(stops, goal)
   origin = fleet.routes[robot].goal()
   (start, _) = table.gaps_from(ground.index_of(origin), earliest)
 
-  var entries = List.filled(table.gaps.size, Entry {}), frontier = Heap<Candidate>()
-  entries[start].tick = earliest
-  estimate = earliest + floor.distance(origin, goal)
-  frontier.push(Candidate { gap: start, tick: earliest, estimate }, is_more_promising)
+  var frontier = Frontier { entries: List.filled(legs.size * gap_count, Entry {}) }
+  frontier.offer(start, Entry { tick: earliest }, legs[0].ticks_from(origin))
 
-  while frontier.pop(is_more_promising) is some(best)
+  while frontier.candidates.pop(is_more_promising) is some(best)
       and best.estimate <= earliest + max_trip_ticks {
-    if best.tick > entries[best.gap].tick { continue }  // A sooner way in has been found since.
-    here = table.gaps[best.gap]
-    if here.cell == goal and here.last == end_of_time {
-      return trace_back(table.gaps, entries, best.gap)
+    // A sooner way in may have been found since.
+    if best.tick > frontier.entries[best.place].tick { continue }
+    (leg, here) = (best.place / gap_count, table.gaps[best.place % gap_count])
+    if leg == stops.size and here.cell == goal and here.last == end_of_time {
+      path = trace_back(table.gaps, frontier.entries, best.place)
+      return path.with_stops(stops) else panic("the path serves every stop")
+    }
+
+    // Serving a stop begins the next leg. The robot may also pass through, and come back later.
+    if stops.get(leg) is some(stop)
+        and here.cell == stop.cell
+        and best.tick + stop.stay <= here.last {
+      served = Entry { tick: best.tick + stop.stay, from: best.place }
+      frontier.offer(best.place + gap_count, served, legs[leg + 1].ticks_from(here.cell))
     }
 
     for neighbor in ground.neighbors(here.cell) {
@@ -52,10 +92,9 @@ pub fn plan(fleet: Fleet, robot: Str, goal: Cell, earliest: Tick) -> Route? {
         next = table.gaps[gap]
         tick = max(best.tick + 1, next.first)
         if tick - 1 > here.last { break }  // The robot can't wait here for that long.
-        if tick >= entries[gap].tick or timetable.is_swap(here, next, tick) { continue }
-        entries[gap] = Entry { tick, from: best.gap }
-        candidate = Candidate { gap, tick, estimate: tick + floor.distance(neighbor, goal) }
-        frontier.push(candidate, is_more_promising)
+        if timetable.is_swap(here, next, tick) { continue }
+        moved = Entry { tick, from: best.place }
+        frontier.offer(leg * gap_count + gap, moved, legs[leg].ticks_from(neighbor))
       }
     }
   }
@@ -63,16 +102,19 @@ pub fn plan(fleet: Fleet, robot: Str, goal: Cell, earliest: Tick) -> Route? {
   none
 }
 
-// Spells out the way into a gap, with a cell for each tick. A wait before the first move isn't part
-// of the route, which departs later instead, so the trip can be given back until the robot moves.
-fn trace_back(gaps: [Gap], entries: [Entry], last_gap: Int) -> Route {
-  var gap = last_gap, tick = entries[last_gap].tick, cells: List<Cell> = [gaps[last_gap].cell]
-  while entries[gap].from is some(previous) {
-    tick -= 1
-    if tick < entries[gap].tick { gap = previous }
-    cells.push(gaps[gap].cell)
+// Spells out the way into a place, with a cell for each tick. A wait before the first move isn't
+// part of the route, which departs later instead, so the trip can be given back for longer.
+fn trace_back(gaps: [Gap], entries: [Entry], last_place: Int) -> Route {
+  var place = last_place, cells: List<Cell> = [gaps[last_place % gaps.size].cell], first_wait = 0
+  while entries[place].from is some(previous) {
+    cell = gaps[previous % gaps.size].cell
+    ticks = entries[place].tick - entries[previous].tick
+    if cell != cells.last() { first_wait = ticks - 1 }  // The first move is the last to be traced.
+    cells.grow_by(ticks, cell)
+    place = previous
   }
 
+  cells.truncate(cells.size - first_wait)
   cells.reverse()
-  Route(tick, cells)
+  Route(entries[place].tick + first_wait, cells)
 }

@@ -1,5 +1,5 @@
 import random
-import ./helpers { cell_at, trip }
+import ./helpers { cell_at, stops_at, trip }
 import ./plain_search { soonest_arrival }
 
 // Parks "ann" in the first cell, and "bob" in the second if there is one.
@@ -12,35 +12,76 @@ fn fleet_on(drawing: Str, cells: Str) -> Fleet {
 
 test "a route goes around shelves and parked robots" {
   fleet = fleet_on("...\n.#.\n...", "0,0 1,0")
-  expect plan(fleet, "ann", cell_at("2,0"), 1) == trip(1, "0,0 0,1 0,2 1,2 2,2 2,1 2,0")
-  expect plan(fleet, "ann", cell_at("1,0"), 1) is none
+  expect plan(fleet, "ann", [], cell_at("2,0"), 1) == trip(1, "0,0 0,1 0,2 1,2 2,2 2,1 2,0")
+  expect plan(fleet, "ann", [], cell_at("1,0"), 1) is none
 }
 
 test "a robot that's at its goal already doesn't move" {
-  expect plan(fleet_on("..", "0,0"), "ann", cell_at("0,0"), 3) == trip(3, "0,0")
+  expect plan(fleet_on("..", "0,0"), "ann", [], cell_at("0,0"), 3) == trip(3, "0,0")
 }
 
 test "a robot waits in a bay to let another pass" {
   var fleet = fleet_on("......\n##.###\n##.###", "2,2 5,0")
   expect fleet.grant("bob", trip(1, "5,0 4,0 3,0 3,0 3,0 2,0 1,0")) is :granted
   fleet.advance(1)
-  expect plan(fleet, "ann", cell_at("5,0"), 2) == trip(2, "2,2 2,1 2,1 2,1 2,1 2,0 3,0 4,0 5,0")
+  expect plan(fleet, "ann", [], cell_at("5,0"), 2) == trip(2, "2,2 2,1 2,1 2,1 2,1 2,0 3,0 4,0 5,0")
 }
 
 test "a robot doesn't park where another has yet to pass, and departs later instead" {
   var fleet = fleet_on("...\n#.#", "1,1 0,0")
   expect fleet.grant("bob", trip(500, "0,0 1,0 2,0")) is :granted
-  expect plan(fleet, "ann", cell_at("1,0"), 1) == trip(501, "1,1 1,0")
+  expect plan(fleet, "ann", [], cell_at("1,0"), 1) == trip(501, "1,1 1,0")
 }
 
 test "a trip has to arrive within 10,000 ticks" {
   var fleet = fleet_on("...\n#.#", "1,1 0,0")
   expect fleet.grant("bob", trip(10_000, "0,0 1,0 2,0")) is :granted
-  expect plan(fleet, "ann", cell_at("1,0"), 1) is none
-  expect plan(fleet, "ann", cell_at("1,0"), 2) == trip(10_001, "1,1 1,0")
+  expect plan(fleet, "ann", [], cell_at("1,0"), 1) is none
+  expect plan(fleet, "ann", [], cell_at("1,0"), 2) == trip(10_001, "1,1 1,0")
+}
+
+// Ann's plan, from tick 1 on, as its departure, its cells and its stops' ticks.
+fn errand(fleet: Fleet, stops: Str, goal: Str) -> Text? {
+  found = try plan(fleet, "ann", stops_at(stops), cell_at(goal), 1)
+  "{found.depart} {found.cells.map(cell => "{cell}").join(" ")} {found.stop_ticks}"
+}
+
+test "a robot goes past a stop whose turn hasn't come" {
+  expect errand(fleet_on("...", "0,0"), "2,0:0 1,0:1", "0,0") == "1 0,0 1,0 2,0 1,0 1,0 0,0 [3, 4]"
+}
+
+test "a robot that never moves still has its stays in its path" {
+  expect errand(fleet_on("..", "0,0"), "0,0:1 0,0:0 0,0:1", "0,0") == "1 0,0 0,0 0,0 [1, 2, 2]"
+}
+
+test "a wait before the first move is a later departure, but a stay there is part of the path" {
+  var fleet = fleet_on("...\n#.#", "1,1 0,0")
+  expect fleet.grant("bob", trip(500, "0,0 1,0 2,0")) is :granted
+  expect errand(fleet, "1,1:2", "1,0") == "499 1,1 1,1 1,1 1,0 [499]"
+}
+
+test "a robot may serve a stop at its goal, and then step aside before it stays for good" {
+  var fleet = fleet_on("...\n#.#", "1,1 0,0")
+  expect fleet.grant("bob", trip(5, "0,0 1,0 2,0")) is :granted
+  expect errand(fleet, "1,0:2", "1,0") == "1 1,1 1,0 1,0 1,0 1,1 1,1 1,0 [2]"
+}
+
+test "a robot crosses a stop without serving it, if the stay doesn't fit yet" {
+  // Bob soon takes 1,0 for good, and gets there by way of the stop at 2,0.
+  var fleet = fleet_on("....\n##.#", "0,0 3,0")
+  expect fleet.grant("bob", trip(4, "3,0 2,0 1,0")) is :granted
+  expect errand(fleet, "2,0:2", "2,1") == "1 0,0 1,0 2,0 2,1 2,1 2,0 2,0 2,0 2,1 [6]"
+}
+
+test "the 10,000 ticks cover the stays" {
+  fleet = fleet_on("...", "0,0")
+  expect plan(fleet, "ann", stops_at("1,0:4999 1,0:4999"), cell_at("2,0"), 1)?.arrival() == 10_001
+  expect errand(fleet, "1,0:4999 1,0:5000", "2,0") is none
+  expect errand(fleet, "1,0:1000000000000000 ".repeat(8), "2,0") is none
 }
 
 test "on crowded floors, plans can be granted, and are as soon as the plain search's" (seed: u32) {
+  most_stops = each(0, 3, 8)
   var rng = random.new(seed)
   rows = List.filled_by(3, _ => List.filled_by(5, _ => if rng.below(6) == 0 { "#" } else { "." }))
   var fleet = Fleet(floor.parse(rows.map(row => row.join("")).join("\n")))
@@ -54,12 +95,17 @@ test "on crowded floors, plans can be granted, and are as soon as the plain sear
     if rng.below(3) == 0 { fleet.advance(fleet.now + 1) }
     if fleet.has_trip(robot) { continue }
 
+    stops = List.filled_by(rng.below(most_stops + 1), _ => Stop {
+      cell: cells[rng.below(cells.size)],
+      stay: Tick(rng.below(4)),
+    })
+
     goal = cells[rng.below(cells.size)]
     earliest = fleet.now + 1 + rng.below(3)
-    found = plan(fleet, robot, goal, earliest)
-    expect found?.arrival() == soonest_arrival(fleet, robot, cells, goal, earliest)
+    found = plan(fleet, robot, stops, goal, earliest)
+    expect found?.arrival() == soonest_arrival(fleet, robot, cells, stops, goal, earliest)
     if found is some(proposal) {
-      expect proposal.goal() == goal and proposal.depart >= earliest
+      expect proposal.goal() == goal and proposal.depart >= earliest and proposal.serves(stops)
       expect fleet.grant(robot, proposal) is :granted
     }
   }
