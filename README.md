@@ -31,11 +31,11 @@ A call is one line, which begins with a tag of the controller's choice. Its repl
 |-|-|-|-|
 | `PARK robot x,y` | Puts a new robot on the floor | `OK` | `name_taken` `too_many_robots` `not_floor` `reserved` |
 | `REMOVE robot` | Takes a parked robot off it | `OK` | `unknown_robot` `busy` |
-| `TRIP robot x,y [tick]` | Reserves the path that arrives soonest, departing no earlier than `tick` | `TRIP robot depart cell…` | `unknown_robot` `busy` `not_floor` `no_path` `canceled` `search_failed` |
+| `TRIP robot [stop…] x,y [tick]` | Reserves the path that serves the stops and ends at `x,y` soonest, departing no earlier than `tick` | `TRIP robot depart cell…`, and then `STOPS tick…` if it has stops | `unknown_robot` `busy` `too_many_stops` `not_floor` `no_path` `canceled` `search_failed` |
 | `CANCEL robot` | Ends the robot's search, whose call gets `ERR canceled` | `OK` | `unknown_robot` `no_search` |
 | `RELEASE robot` | Gives back a trip that hasn't started | `OK` | `unknown_robot` `no_trip` `started` |
 | `TICK n` | Moves time on to tick n. It begins at 0 | `OK` | `past_tick` |
-| `STATUS` | Lists the robots by name | `PARKED robot x,y` or `TRIP robot depart cell…` for each, and then `OK tick` | |
+| `STATUS` | Lists the robots by name | `PARKED robot x,y` or its trip's `TRIP` line for each, and then `OK tick` | |
 
 - **A path** has a cell for each tick from `depart` on, so a repeated cell is a wait. The robot then stays in the last cell. A trip has *started* once time reaches `depart`, and until then no other robot may plan through its first cell.
 - **Let robots act on a tick only after its `TICK` is answered.** Every trip that departs at that tick is sent before that reply.
@@ -43,7 +43,23 @@ A call is one line, which begins with a tag of the controller's choice. Its repl
 - **There's one connection at a time.** When it ends, or the controller closes just its sending side, its searches are canceled and its trips stay. After reconnecting, ask for `STATUS` before the next `TICK`, since a trip may have been granted whose reply was lost.
 - **The server hangs up** with `* BYE` and a reason: `full` to a second controller, `idle` after a minute without a call (repeating the current `TICK` will do), `bad_line`, or `shutdown`. Make the first call within five seconds, or the next client to connect takes the place, and this one gets `full`.
 
-The limits are a floor of 512 by 512, 256 robots, 10,000 ticks for a trip and 10^15 for a tick. A tag or a robot's name has up to 32 ASCII letters, digits, `-` and `_`, and a line up to 256 bytes.
+The limits are a floor of 512 by 512, 256 robots, eight stops and 10,000 ticks for a trip, stays included, and 10^15 for a tick or a stay. A tag or a robot's name has up to 32 ASCII letters, digits, `-` and `_`, and a line up to 256 bytes.
+
+### Stops
+A trip's goal is the robot's for good, but a stop is reserved only while the path is in it. So to share a packing station, make it a stop on the way to somewhere else. Here Ann and Bob each need three ticks at the station at 4,2. Ann has it from tick 3 to 6, and Bob from 7 to 10:
+
+    > 1 PARK ann 2,2
+    < 1 OK
+    > 2 PARK bob 4,1
+    < 2 OK
+    > 3 TRIP ann 4,2:3 6,2
+    < 3 TRIP ann 1 2,2 3,2 4,2 4,2 4,2 4,2 5,2 6,2 STOPS 3
+    > 4 TRIP bob 4,2:3 4,3
+    < 4 TRIP bob 6 4,1 4,2 4,2 4,2 4,2 4,3 STOPS 7
+
+- **A stop** is `x,y:n`, where the stay n may be 0. It's served at tick t if the robot is in that cell at every tick from t to t+n. It may be the robot's own cell, the goal or another stop's cell.
+- **Stops are served in order,** each no earlier than the last one's t+n. `STOPS` gives the earliest tick at which the path serves each, so start the station's work then. The path may also cross a stop at other times.
+- **It's one trip,** which is granted, canceled or given back whole. Every stay is part of the path, and the robot is `busy` until the path ends.
 
 ## What's proved
 **Reservations**

@@ -6,7 +6,9 @@ import ./fleet { Fleet, fits, is_free, max_robots, only_reserves }
 import ./floor { Cell }
 import ./protocol { Answer, Call, Command, Reply }
 import ./refusal { Refusal }
-import ./route { Route, Tick, position }
+import ./route { Route, Stop, Tick, position, serves_in_order }
+
+const max_stops = 8
 
 // Quick searches could spoil a slow one forever. So once a search has been spoiled this often, no
 // later one starts an attempt until it's answered.
@@ -16,6 +18,7 @@ const spoils_before_priority = 3
 data Search {
   serial: Int,  // Counts up, in the order of the calls.
   tag: Text,
+  stops: List<Stop>,
   goal: Cell,
   not_before: Tick,
   lead: Int = 1,  // How many ticks ahead of the present the next attempt has to depart, at least.
@@ -25,14 +28,14 @@ data Search {
 
 // Whether the plan is for the trip that was asked for.
 fn Search.is_met_by(self, plan: Route) -> Bool {
-  plan.goal() == @goal and plan.depart >= @not_before
+  plan.goal() == @goal and plan.depart >= @not_before and plan.serves(@stops)
 }
 
 // The serial number tells a search from a later one for the same robot.
 pub data SearchId { robot: Text, serial: Int }
 
 // One attempt at a search.
-pub data Job { search: SearchId, fleet: Fleet, goal: Cell, earliest: Tick }
+pub data Job { search: SearchId, fleet: Fleet, stops: List<Stop>, goal: Cell, earliest: Tick }
 
 // Whether the plan could have been granted if nothing had changed during the attempt.
 fn Job.allows(self, plan: Route) -> Bool {
@@ -56,7 +59,9 @@ pub type Dispatcher {
   // However often a search is planned again, it's for the same call.
   claim every method {
     every robot, was in old @searches {
-      if @searches.get(robot) is some(search) { is_for(search, was.tag, was.goal, was.not_before) }
+      if @searches.get(robot) is some(search) {
+        is_for(search, was.tag, was.stops, was.goal, was.not_before)
+      }
     }
   }
   // No call is forgotten or answered twice. The methods that are left out say what they add or
@@ -79,8 +84,11 @@ spec fn owes_one_more(before: Dispatcher, after: Dispatcher, added: Str) -> Bool
   }
 }
 
-spec fn is_for(search: Search, tag: Str, goal: Cell, not_before: Int) -> Bool {
-  search.tag == tag and search.goal == goal and search.not_before == not_before
+spec fn is_for(search: Search, tag: Str, stops: [Stop], goal: Cell, not_before: Int) -> Bool {
+  search.tag == tag
+    and search.stops == stops
+    and search.goal == goal
+    and search.not_before == not_before
 }
 
 pub fn Dispatcher.new(take fleet: Fleet) -> Dispatcher { Dispatcher { fleet } }
@@ -116,12 +124,16 @@ spec fn is_reason(dispatcher: Dispatcher, command: Command, refusal: Refusal) ->
   match (command, refusal) {
     (:park(robot, _), :name_taken) => fleet.routes.has(robot)
     (:park(_, _), :too_many_robots) => fleet.routes.size >= max_robots
-    (:park(_, cell) | :trip(_, cell, _), :not_floor) => not fleet.floor.is_open(cell)
+    (:park(_, cell), :not_floor) => not fleet.floor.is_open(cell)
+    (:trip(_, stops, _, _), :too_many_stops) => stops.size > 8
+    (:trip(_, stops, goal, _), :not_floor) => {
+      not fleet.floor.is_open(goal) or any stop in stops { not fleet.floor.is_open(stop.cell) }
+    }
     (:park(_, cell), :reserved) => not is_free(fleet, cell)
-    (:remove(robot) | :trip(robot, _, _) | :cancel(robot) | :release(robot), :unknown_robot) => {
+    (:remove(robot) | :trip(robot, _, _, _) | :cancel(robot) | :release(robot), :unknown_robot) => {
       not fleet.routes.has(robot)
     }
-    (:remove(robot) | :trip(robot, _, _), :busy) => searches.has(robot) or fleet.has_trip(robot)
+    (:remove(robot) | :trip(robot, _, _, _), :busy) => searches.has(robot) or fleet.has_trip(robot)
     (:cancel(robot), :no_search) => fleet.routes.has(robot) and not searches.has(robot)
     (:release(robot), :no_trip) => fleet.routes.has(robot) and not fleet.has_trip(robot)
     (:release(robot), :started) => fleet.has_trip(robot) and fleet.routes[robot].depart <= fleet.now
@@ -140,7 +152,7 @@ spec fn changes_fleet(before: Fleet, after: Fleet, command: Command) -> Bool {
         and only_reserves(before, after, robot, Route.parked(position(trip, before.now)))
     }
     :tick(tick) => after.now == tick and identical(after.routes, before.routes)
-    :trip(_, _, _) | :cancel(_) | :status => identical(after, before)
+    :trip(_, _, _, _) | :cancel(_) | :status => identical(after, before)
   }
 }
 
@@ -148,9 +160,9 @@ spec fn changes_fleet(before: Fleet, after: Fleet, command: Command) -> Bool {
 spec fn changes_searches(before: Map<Text, Search>, after: Map<Text, Search>, call: Call) -> Bool {
   every robot: Text {
     match call.command {
-      :trip(asker, goal, not_before) if asker == robot => {
+      :trip(asker, stops, goal, not_before) if asker == robot => {
         after.get(robot) is some(opened)
-          and is_for(opened, call.tag, goal, not_before)
+          and is_for(opened, call.tag, stops, goal, not_before)
           and not opened.is_running
       }
       :cancel(asker) if asker == robot => not after.has(robot)
@@ -163,7 +175,7 @@ spec fn changes_searches(before: Map<Text, Search>, after: Map<Text, Search>, ca
 spec fn replies_to(before: Dispatcher, call: Call) -> [Reply] {
   ok = Reply { tag: call.tag, answer: :ok }
   match call.command {
-    :trip(_, _, _) => []
+    :trip(_, _, _, _) => []
     :status => [Reply { tag: call.tag, answer: :status(before.fleet) }]
     :cancel(robot) if before.searches.get(robot) is some(search) => {
       [Reply { tag: search.tag, answer: :refused(:canceled) }, ok]
@@ -190,8 +202,8 @@ fn Dispatcher.run(edit self, call: Call) -> Answer? {
     :tick(tick) => @fleet.advance(tick)
     :cancel(robot) => @cancel(robot)
     :release(robot) => @fleet.give_back(robot)
-    :trip(robot, goal, not_before) => {
-      @open_search(call.tag, robot, goal, not_before)
+    :trip(robot, stops, goal, not_before) => {
+      @open_search(call.tag, robot, stops, goal, not_before)
       return none
     }
   }
@@ -199,18 +211,29 @@ fn Dispatcher.run(edit self, call: Call) -> Answer? {
   :ok
 }
 
-fn Dispatcher.open_search(edit self, tag: Str, robot: Str, goal: Cell, not_before: Tick) {
+fn Dispatcher.open_search(
+  edit self,
+  tag: Str,
+  robot: Str,
+  stops: [Stop],
+  goal: Cell,
+  not_before: Tick,
+) {
   claim identical(@fleet, old @fleet)
   claim if succeeds {
-    @searches.get(robot) is some(opened) and is_for(opened, tag, goal, not_before)
+    @searches.get(robot) is some(opened) and is_for(opened, tag, stops, goal, not_before)
   }
 
   claim if succeeds { owes_one_more(old self, self, tag) } else { identical(self, old self) }
 
   if not @fleet.routes.has(robot) { fail Refusal.unknown_robot }
   if @searches.has(robot) or @fleet.has_trip(robot) { fail Refusal.busy }
-  if not @fleet.floor.is_open(goal) { fail Refusal.not_floor }
-  @searches[robot] = Search { serial: @next_serial, tag, goal, not_before }
+  if stops.size > max_stops { fail Refusal.too_many_stops }
+  if not @fleet.floor.is_open(goal) or stops.any(stop => not @fleet.floor.is_open(stop.cell)) {
+    fail Refusal.not_floor
+  }
+
+  @searches[robot] = Search { serial: @next_serial, tag, stops, goal, not_before }
   @next_serial += 1
 }
 
@@ -246,6 +269,7 @@ pub fn Dispatcher.next_job(edit self) -> Job? {
   claim if result is some(job) {
     @is_open(job.search)
       and identical(job.fleet, @fleet)
+      and job.stops == @searches[job.search.robot].stops
       and job.goal == @searches[job.search.robot].goal
       and job.earliest >= @searches[job.search.robot].not_before
       and job.earliest > @fleet.now
@@ -268,6 +292,7 @@ pub fn Dispatcher.next_job(edit self) -> Job? {
   Job {
     search: SearchId { robot, serial: search.serial },
     fleet: @fleet,
+    stops: search.stops,
     goal: search.goal,
     earliest: max(search.not_before, @fleet.now + search.lead),
   }
@@ -385,12 +410,14 @@ spec fn ends_search(before: Dispatcher, after: Dispatcher, robot: Str, answer: A
     and after.outbox == before.outbox + [Reply { tag: search.tag, answer }]
 }
 
-// The trip takes the robot from where it stands to its search's goal, and doesn't depart too soon.
+// The trip takes the robot from where it stands to its search's goal, serves each of the search's
+// stops at the tick that it gives for it, and doesn't depart too soon.
 spec fn was_asked_for(dispatcher: Dispatcher, robot: Str, trip: Route) -> Bool {
   dispatcher.searches.get(robot) is some(search)
     and dispatcher.fleet.routes.get(robot) is some(current)
     and trip.cells[0] == position(current, dispatcher.fleet.now)
     and trip.cells.last() == search.goal
+    and serves_in_order(trip, search.stops)
     and trip.depart >= search.not_before
     and trip.depart > dispatcher.fleet.now
 }

@@ -16,7 +16,7 @@ fn Dispatcher.call(edit self, line: Str) -> Text {
 fn Dispatcher.start(edit self) -> Job { @next_job() else panic("no search is waiting") }
 
 fn Dispatcher.complete(edit self, job: Job) -> Text {
-  @finish(job, planner.plan(job.fleet, job.search.robot, [], job.goal, job.earliest))
+  @finish(job, planner.plan(job.fleet, job.search.robot, job.stops, job.goal, job.earliest))
   @replies()
 }
 
@@ -244,7 +244,7 @@ test "hanging up cancels the searches and drops unsent replies, but keeps the tr
   expect dispatcher.call("a TRIP ann 2,1") + dispatcher.call("b TRIP bob 1,2") == ""
   anns = dispatcher.start()
   bobs = dispatcher.start()
-  dispatcher.finish(anns, planner.plan(anns.fleet, "ann", [], anns.goal, anns.earliest))
+  dispatcher.finish(anns, planner.plan(anns.fleet, "ann", anns.stops, anns.goal, anns.earliest))
 
   dispatcher.hang_up()
   expect dispatcher.complete(bobs) == "" and dispatcher.next_job() is none
@@ -415,9 +415,10 @@ fn Controller.expect_end(
     return
   }
 
-  plan = planner.plan(job.fleet, robot, [], job.goal, job.earliest)
+  plan = planner.plan(job.fleet, robot, job.stops, job.goal, job.earliest)
   cells = open_cells.words().map(cell_at)
-  expect plan?.arrival() == soonest_arrival(job.fleet, robot, cells, [], job.goal, job.earliest)
+  expect plan?.arrival()
+    == soonest_arrival(job.fleet, robot, cells, job.stops, job.goal, job.earliest)
   dispatcher.finish(job, plan)
   replies = dispatcher.replies()
   if not is_wanted {
@@ -437,8 +438,14 @@ fn Controller.expect_no_path_only_if_true(edit self, fleet: Fleet, job: Job, rep
     expect job.fleet != fleet or job.earliest != soonest
   } else {
     expect replies == @answer(robot, "ERR no_path")
-    expect soonest_arrival(fleet, robot, open_cells.words().map(cell_at), [], job.goal, soonest)
-      is none
+    expect soonest_arrival(
+      fleet,
+      robot,
+      open_cells.words().map(cell_at),
+      job.stops,
+      job.goal,
+      soonest,
+    ) is none
   }
 }
 

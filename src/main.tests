@@ -218,6 +218,94 @@ test "a floor that's missing or isn't valid ends the server" with scenarios {
   })
 }
 
+// ## Trips with stops
+
+const crossing = "#.#\n...\n#.#\n"
+
+// Makes a call, and returns its reply without the tags.
+fn ask(call: Str) -> Text {
+  send("t {call}\n").lines().map(line => line.trim_prefix("t ")).join("\n")
+}
+
+test "a trip with a stop is one trip, whose line STATUS gives until it ends" with scenarios {
+  with_server("......", () => {
+    granted = "TRIP a 1 0,0 1,0 2,0 2,0 2,0 3,0 4,0 5,0 STOPS 3"
+    expect ask("PARK a 0,0") == "OK" and ask("TRIP a 2,0:2 5,0") == granted
+    expect ask("TICK 4") == "OK"
+    expect ask("RELEASE a") == "ERR started" and ask("TRIP a 0,0") == "ERR busy"
+    expect ask("TICK 7") == "OK"
+    close("controller")
+    wait(1s)
+
+    expect ask("STATUS") == "{granted}\nOK 7"
+    expect ask("TICK 8") == "OK" and ask("STATUS") == "PARKED a 5,0\nOK 8"
+  })
+}
+
+test "two robots use a station one after another" with scenarios {
+  with_server(crossing, () => {
+    expect ask("PARK a 0,1") == "OK" and ask("PARK b 1,0") == "OK"
+    expect ask("TRIP a 1,1:3 2,1") == "TRIP a 1 0,1 1,1 1,1 1,1 1,1 2,1 STOPS 2"
+    expect ask("TRIP b 1,1:3 1,2") == "TRIP b 5 1,0 1,1 1,1 1,1 1,1 1,2 STOPS 6"
+    expect ask("TICK 4") == "OK" and ask("RELEASE b") == "OK"
+    expect ask("TICK 5") == "OK" and ask("PARK c 1,1") == "ERR reserved"
+    expect ask("TICK 6") == "OK" and ask("PARK c 1,1") == "OK"
+  })
+}
+
+test "a stay goes ahead of another robot only if all of it fits" with scenarios {
+  with_server(crossing, () => {
+    expect ask("PARK a 0,1") == "OK" and ask("PARK b 1,0") == "OK"
+    expect ask("TRIP a 2,1 4") == "TRIP a 4 0,1 1,1 2,1"
+    expect ask("TRIP b 1,1:2 1,2") == "TRIP b 1 1,0 1,1 1,1 1,1 1,2 STOPS 2"
+    expect ask("RELEASE b") == "OK"
+    expect ask("TRIP b 1,1:3 1,2") == "TRIP b 5 1,0 1,1 1,1 1,1 1,1 1,2 STOPS 6"
+  })
+}
+
+test "a robot passes up a chance at a stop that would leave it trapped" with scenarios {
+  with_server("...\n#.#\n#.#", () => {
+    expect ask("PARK a 0,0") == "OK" and ask("PARK b 2,0") == "OK"
+    expect ask("TRIP a 1,2:0 0,0 4") == "TRIP a 4 0,0 1,0 1,1 1,2 1,1 1,0 0,0 STOPS 7"
+    expect ask("TRIP b 1,2:1 2,0") == "TRIP b 9 2,0 1,0 1,1 1,2 1,2 1,1 1,0 2,0 STOPS 12"
+  })
+}
+
+test "stops are served in order, even at either end of the trip" with scenarios {
+  with_server("....", () => {
+    expect ask("PARK a 1,0") == "OK"
+    expect ask("TRIP a 1,0:2 3,0:0 2,0:1 2,0:1 2,0 5")
+      == "TRIP a 5 1,0 1,0 1,0 2,0 3,0 2,0 2,0 2,0 STOPS 5 9 10 11"
+    expect ask("TICK 11") == "OK" and ask("REMOVE a") == "ERR busy"
+    expect ask("TICK 12") == "OK" and ask("REMOVE a") == "OK"
+  })
+}
+
+test "a trip that can't be made whole is refused, and reserves nothing" with scenarios {
+  with_server("....#.", () => {
+    expect ask("PARK a 0,0") == "OK" and ask("PARK b 3,0") == "OK"
+    expect ask("TRIP a 4,0:1 1,0") == "ERR not_floor"
+    expect ask("TRIP a {"4,0:1 ".repeat(9)}1,0") == "ERR too_many_stops"
+    for rest in [
+      "5,0:1 1,0",
+      "3,0:0 1,0",
+      "1,0:1 3,0",
+      "1,0:9999 2,0",
+      "1,0:1000000000000000 2,0",
+    ] {
+      expect ask("TRIP a {rest}") == "ERR no_path"
+    }
+
+    expect ask("STATUS") == "PARKED a 0,0\nPARKED b 3,0\nOK 0"
+    expect ask("TRIP a 1,0:9998 2,0") == "TRIP a 1 0,0 {"1,0 ".repeat(9999)}2,0 STOPS 2"
+  })
+}
+
+test "a stop that's badly written, or in the goal's place, is a bad line" with scenarios {
+  rest = each("1,0:2", "1,0 2,0", "1,0: 2,0", "1,0:-1 2,0", "1,0:1000000000000001 2,0")
+  with_server("...", () => { expect ask("TRIP a {rest}") == "* BYE bad_line" })
+}
+
 // ## Searches that take a while
 
 // Each search goes by its robot's name.

@@ -2,7 +2,7 @@
 import ./fleet { Fleet }
 import ./floor { Cell }
 import ./refusal { Refusal }
-import ./route { Route, Tick }
+import ./route { Route, Stop, Tick }
 
 const max_name_size = 32
 const max_tick = 1_000_000_000_000_000
@@ -11,7 +11,7 @@ pub type Command =
   | park(robot: Text, cell: Cell)
   | remove(robot: Text)
   | tick(Tick)
-  | trip(robot: Text, goal: Cell, not_before: Tick)
+  | trip(robot: Text, stops: List<Stop>, goal: Cell, not_before: Tick)
   | cancel(robot: Text)
   | release(robot: Text)
   | status
@@ -34,15 +34,29 @@ fn parse_command(words: [Str]) -> Command? {
     ["PARK", robot, cell] => :park(try parse_name(robot), try parse_cell(cell))
     ["REMOVE", robot] => :remove(try parse_name(robot))
     ["TICK", tick] => :tick(try parse_tick(tick))
-    ["TRIP", robot, goal] => :trip(try parse_name(robot), try parse_cell(goal), 0)
-    ["TRIP", robot, goal, tick] => {
-      :trip(try parse_name(robot), try parse_cell(goal), try parse_tick(tick))
-    }
+    ["TRIP", robot, ..] => parse_trip(try parse_name(robot), words[2..])
     ["CANCEL", robot] => :cancel(try parse_name(robot))
     ["RELEASE", robot] => :release(try parse_name(robot))
     ["STATUS"] => :status
     else => none
   }
+}
+
+// Too many stops don't make a bad line, since the call is refused for them.
+fn parse_trip(robot: Str, words: [Str]) -> Command? {
+  var stops = List<Stop>()
+  for word in words { stops.push(parse_stop(word) else break) }
+
+  match words[stops.size..] {
+    [goal] => :trip(robot, stops, try parse_cell(goal), 0)
+    [goal, tick] => :trip(robot, stops, try parse_cell(goal), try parse_tick(tick))
+    else => none
+  }
+}
+
+fn parse_stop(word: Str) -> Stop? {
+  (cell, stay) = word.cut(':')
+  Stop { cell: try parse_cell(cell), stay: try parse_tick(try stay) }
 }
 
 fn parse_name(word: Str) -> Text? {
@@ -74,6 +88,9 @@ pub fn Reply.text(self) -> Text {
 fn trip_line(tag: Str, robot: Str, trip: Route) -> Text {
   var line = "{tag} TRIP {robot} {trip.depart}"
   for cell in trip.cells { line.add(" {cell}") }
+
+  if not trip.stop_ticks.is_empty() { line.add(" STOPS") }
+  for tick in trip.stop_ticks { line.add(" {tick}") }
 
   line + "\n"
 }

@@ -19,6 +19,23 @@ test "a tick is a number from 0 to 10^15" {
   expect parse_call("7 TRIP ann 0,0 {tick}") is none
 }
 
+test "a trip's stops come before its goal, and each has a stay" {
+  stops = [
+    Stop { cell: Cell { x: 1, y: 2 }, stay: 0 },
+    Stop { cell: Cell { x: 3, y: 4 }, stay: 1_000_000_000_000_000 },
+  ]
+  (ending, not_before): (Str, Tick) = each(("", 0), (" 9", 9))
+  expect parse_call("7 TRIP ann 1,2:0 3,4:1000000000000000 5,6{ending}")?.command
+    == :trip("ann", stops, Cell { x: 5, y: 6 }, not_before)
+}
+
+test "a trip in any other form is rejected" {
+  rest =
+    each("", "5", "1,0:2 5", "1,0 2,0:1", "1,0:1 2,0 3,0:1 4,0", "1,0:1 2,0 5 6", "2,0 5 1,0:1")
+  expect parse_call("7 TRIP ann {rest}") is none
+  expect parse_call("7 TRIP ann {each(":1", "1:1", "1,0:1:1", "1,0:+1", "1,0 :1")} 2,0") is none
+}
+
 test "tags and robots have short, plain names" {
   expect parse_call("{"t".repeat(32)} PARK {"r".repeat(32)} 0,0") is not none
 

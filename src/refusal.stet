@@ -9,6 +9,7 @@ pub type Refusal =
   | no_trip    // The robot is parked, so there's nothing to give back.
   | started    // The trip is under way, so it's too late to give it back.
   | busy       // The robot already has a search or a trip.
+  | too_many_stops
   | no_path
   | canceled
   | no_search      // There's nothing to cancel, perhaps because it has just been answered.

@@ -21,8 +21,9 @@ pub data HelperThreads {}
 
 pub HelperThreads is Planning {
   fn plan(self, job: Job) -> Planning.plan {
-    outcome =
-      cores.compute(() => planner.plan(job.fleet, job.search.robot, [], job.goal, job.earliest))
+    outcome = cores.compute(
+      () => planner.plan(job.fleet, job.search.robot, job.stops, job.goal, job.earliest)
+    )
     if outcome is some(plan) { :ok(plan) } else { :canceled }
   }
 }
