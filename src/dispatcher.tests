@@ -2,7 +2,7 @@
 import random
 import sim
 import tasks
-import ./helpers { cell_at, trip }
+import ./helpers { cell_at, stops_at, trip }
 import ./plain_search { soonest_arrival }
 import ./planner
 
@@ -168,10 +168,10 @@ test "a search that's stopped is answered, and its robot can ask again" {
 }
 
 // Ann asks to go to the crossing at tick 5 or later. Returns none if `finish` panics at the plan.
-fn answer_from(plan: Route, now: Tick = 0) -> Text? {
+fn answer_from(plan: Route, now: Tick = 0, stops: Str = "") -> Text? {
   tasks.isolated(() => {
     var dispatcher = crossing()
-    expect dispatcher.call("t TICK {now}") + dispatcher.call("a TRIP ann 1,1 5") == "t OK\n"
+    expect dispatcher.call("t TICK {now}") + dispatcher.call("a TRIP ann {stops} 1,1 5") == "t OK\n"
     dispatcher.finish(dispatcher.start(), plan)
     dispatcher.replies()
   }) catch _ {
@@ -251,19 +251,97 @@ test "hanging up cancels the searches and drops unsent replies, but keeps the tr
   expect dispatcher.fleet.has_trip("ann") and not dispatcher.fleet.has_trip("bob")
 }
 
+// ## Trips with stops
+
+test "a plan that's spoiled at a stop reserves nothing, and is made again with all its stops" {
+  var dispatcher = crossing()
+  expect dispatcher.call("a TRIP ann 2,1:0 1,1:1 0,1") + dispatcher.call("b TRIP bob 1,1:0 1,2 4")
+    == ""
+  anns = dispatcher.start()
+  expect dispatcher.complete(dispatcher.start()) == "b TRIP bob 4 1,0 1,1 1,2 STOPS 5\n"
+
+  before = dispatcher.fleet
+  expect dispatcher.complete(anns) == "" and dispatcher.fleet == before
+  expect dispatcher.complete(dispatcher.start())
+    == "a TRIP ann 1 0,1 1,1 2,1 2,1 2,1 1,1 1,1 0,1 STOPS 3 6\n"
+}
+
+test "a plan that's late is made again with all its stops" {
+  var dispatcher = crossing()
+  expect dispatcher.call("a TRIP ann 0,1:1 1,1:1 2,1") == ""
+  late = dispatcher.start()
+  expect dispatcher.call("t TICK 1") + dispatcher.complete(late) == "t OK\n"
+  expect dispatcher.complete(dispatcher.start()) == "a TRIP ann 3 0,1 0,1 1,1 1,1 2,1 STOPS 3 5\n"
+}
+
+test "a trip has started once its first stay has, even if the robot hasn't moved" {
+  var dispatcher = crossing()
+  expect dispatcher.call("a TRIP ann 0,1:2 0,1") == ""
+  expect dispatcher.complete(dispatcher.start()) == "a TRIP ann 1 0,1 0,1 0,1 STOPS 1\n"
+  expect dispatcher.call("t TICK {each(1, 2)}") == "t OK\n"
+  expect dispatcher.call("r RELEASE ann") == "r ERR started\n"
+  expect dispatcher.call("r REMOVE ann") == "r ERR busy\n"
+}
+
+test "a trip's refusals come in order, and eight stops aren't too many" {
+  var dispatcher = crossing()
+  (eight, nine) = ("1,1:0 ".repeat(8), "0,0:0 ".repeat(9))
+  expect dispatcher.call("a TRIP cy {nine}0,0") == "a ERR unknown_robot\n"
+  expect dispatcher.call("a TRIP ann {nine}0,0") == "a ERR too_many_stops\n"
+  expect dispatcher.call("a TRIP ann 1,1:0 {each("0,0", "3,1")}:0 2,1") == "a ERR not_floor\n"
+  expect dispatcher.call("a TRIP ann {eight}2,1") == ""
+  expect dispatcher.call("b TRIP ann {nine}0,0") == "b ERR busy\n"
+  expect dispatcher.complete(dispatcher.start())
+    == "a TRIP ann 1 0,1 1,1 2,1 STOPS{" 2".repeat(8)}\n"
+}
+
+test "a plan is granted only if it serves each stop in full, at the tick that it gives" {
+  sim.allow_panics(1)
+  (cells, timed_for, answer): (Str, Str, Text?) = each(
+    ("0,1 1,1", "", none),
+    ("0,1 1,1 2,1 1,1", "2,1:0", none),
+    ("0,1 1,1 2,1 2,1 1,1", "1,1:0", none),
+    ("0,1 1,1 2,1 2,1 1,1", "2,1:1 1,1:0", none),
+    ("0,1 1,1 2,1 2,1 1,1", "2,1:1", "a TRIP ann 5 0,1 1,1 2,1 2,1 1,1 STOPS 7\n"),
+  )
+  plan = trip(5, cells).with_stops(stops_at(timed_for)) else panic("it serves those stops")
+  expect answer_from(plan, stops: "2,1:1") == answer
+}
+
 // ## Random calls, each of whose replies is worked out from what the controller has been told
 
 const drawing = "....\n.#..\n...."
 const open_cells = "0,0 1,0 2,0 3,0 0,1 2,1 3,1 0,2 1,2 2,2 3,2"
 
 // The cells are as the replies spell them. A parked robot has one, and departed at tick 0.
-data Told { depart: Int, cells: List<Text> }
+data Told { depart: Int, cells: List<Text>, stop_ticks: List<Int> = [] }
 
 fn Told.at(self, tick: Int) -> Str { @cells[(tick - @depart).clamp(0, @cells.size - 1)] }
 fn Told.arrival(self) -> Int { @depart + @cells.size - 1 }
 
+fn Told.text(self) -> Text {
+  stops = if @stop_ticks.is_empty() { "" } else { " STOPS" }
+  "{@depart} {@cells.join(" ")}{stops}{@stop_ticks.map(tick => " {tick}").join("")}"
+}
+
+// Finds the earliest tick for each stop, and expects the trip to last no longer than it has to.
+fn Told.find_stop_ticks(edit self, stops: [Stop]) {
+  var tick = @depart
+  for stop in stops {
+    while not every during in tick..tick + stop.stay + 1 { @at(during) == "{stop.cell}" } {
+      expect tick < @arrival()
+      tick += 1
+    }
+
+    @stop_ticks.push(tick)
+    tick += stop.stay
+  }
+
+  expect tick == @arrival() or (tick < @arrival() and @at(@arrival() - 1) != @at(@arrival()))
+}
+
 // A TRIP call that hasn't been answered.
-data Asked { tag: Text, goal: Text, not_before: Int }
+data Asked { tag: Text, stops: List<Stop>, goal: Text, not_before: Int }
 
 type Controller {
   now: Int = 0,
@@ -291,7 +369,10 @@ fn Controller.refusal(self, words: [Str]) -> Str? {
     ["TICK", _] => none
     [_, robot, ..] if not @robots.has(robot) => "unknown_robot"
     ["REMOVE" | "TRIP", robot, ..] if @is_busy(robot) => "busy"
-    ["TRIP", _, goal, _] if not open_cells.words().has(goal) => "not_floor"
+    ["TRIP", ..] if words.count(word => word.has(':')) > 8 => "too_many_stops"
+    ["TRIP", ..]
+      if words.any(word => word.has(',') and not open_cells.words().has(word.cut(':').0)) =>
+        "not_floor"
     ["CANCEL", robot] if not @unanswered.has(robot) => "no_search"
     ["RELEASE", robot] if @now >= @robots[robot].arrival() => "no_trip"
     ["RELEASE", robot] if @now >= @robots[robot].depart => "started"
@@ -310,8 +391,10 @@ fn Controller.call(edit self, tag: Str, call: Str) -> Text {
     ["TICK", tick] => @now = number(tick)
     ["RELEASE", robot] => @robots[robot] = Told { depart: 0, cells: [@robots[robot].at(@now)] }
     ["CANCEL", robot] => return @answer(robot, "ERR canceled") + "{tag} OK\n"
-    ["TRIP", robot, goal, tick] => {
-      @unanswered[robot] = Asked { tag, goal, not_before: number(tick) }
+    ["TRIP", robot, ..] => {
+      [goal, tick] = words.last_items(2) else panic("that isn't a trip")
+      stops = stops_at(words[2..words.size - 2].join(" "))
+      @unanswered[robot] = Asked { tag, stops, goal, not_before: number(tick) }
       return ""
     }
     else => panic("that isn't a call")
@@ -327,14 +410,15 @@ fn Controller.answer(edit self, robot: Str, answer: Str) -> Text {
 
 // Returns the reply that a finished plan should bring, which is nothing if it has gone stale.
 fn Controller.finish(edit self, robot: Str, found: Route) -> Text {
-  told = Told { depart: found.depart, cells: found.cells.map(cell => "{cell}") }
+  var told = Told { depart: found.depart, cells: found.cells.map(cell => "{cell}") }
   if told.depart <= @now or @is_spoiled(robot, told) { return "" }
 
   asked = @unanswered[robot]
   expect told.depart >= asked.not_before
   expect told.cells[0] == @robots[robot].at(@now) and told.cells.last() == asked.goal
+  told.find_stop_ticks(asked.stops)
   @robots[robot] = told
-  @answer(robot, "TRIP {robot} {told.depart} {told.cells.join(" ")}")
+  @answer(robot, "TRIP {robot} {told.text()}")
 }
 
 fn Controller.is_spoiled(self, robot: Str, plan: Told) -> Bool {
@@ -369,13 +453,19 @@ fn Controller.expected_status(self) -> Text {
   lines = @robots.keys().sorted().map(robot => {
     told = @robots[robot]
     if @now < told.depart + told.cells.size - 1 {
-      "s TRIP {robot} {told.depart} {told.cells.join(" ")}\n"
+      "s TRIP {robot} {told.text()}\n"
     } else {
       "s PARKED {robot} {told.at(@now)}\n"
     }
   })
 
   lines.join("") + "s OK {@now}\n"
+}
+
+// Half of the trips have no stops, and a few have too many.
+fn random_stops(edit rng: random.Rng) -> Text {
+  count = [0, 0, 0, 0, 0, 0, 1, 1, 2, 3, 8, 9][rng.below(12)]
+  List.filled_by(count, _ => "{rng.below(4)},{rng.below(3)}:{rng.below(3)} ").join("")
 }
 
 fn random_call(edit rng: random.Rng, now: Int) -> Text {
@@ -388,7 +478,7 @@ fn random_call(edit rng: random.Rng, now: Int) -> Text {
     6 => "TICK {max(now - 1 + rng.below(4), 0)}"
     7 => "CANCEL {robot}"
     8 => "RELEASE {robot}"
-    else => "TRIP {robot} {cell} {now + rng.below(3)}"
+    else => "TRIP {robot} {random_stops(edit rng)}{cell} {now + rng.below(3)}"
   }
 }
 
@@ -433,19 +523,14 @@ fn Controller.expect_end(
 // A search that found nothing may try again, unless the attempt would be just the same.
 fn Controller.expect_no_path_only_if_true(edit self, fleet: Fleet, job: Job, replies: Str) {
   robot = job.search.robot
-  soonest = max(@unanswered[robot].not_before, @now + 1)
+  Asked { stops, not_before, .. } = copy @unanswered[robot]
+  soonest = max(not_before, @now + 1)
   if replies == "" {
     expect job.fleet != fleet or job.earliest != soonest
   } else {
     expect replies == @answer(robot, "ERR no_path")
-    expect soonest_arrival(
-      fleet,
-      robot,
-      open_cells.words().map(cell_at),
-      job.stops,
-      job.goal,
-      soonest,
-    ) is none
+    expect soonest_arrival(fleet, robot, open_cells.words().map(cell_at), stops, job.goal, soonest)
+      is none
   }
 }
 

@@ -253,6 +253,15 @@ test "two robots use a station one after another" with scenarios {
   })
 }
 
+test "two robots that ask for a station at once both get their stay, in turn" with scenarios {
+  with_server(crossing, () => {
+    expect ask("PARK a 0,1") == "OK" and ask("PARK b 1,0") == "OK"
+    replies = simulate(only: [], () => send("a TRIP a 1,1:1 2,1\nb TRIP b 1,1:1 1,2\n"))
+    expect replies == "a TRIP a 1 0,1 1,1 1,1 2,1 STOPS 2\nb TRIP b 3 1,0 1,1 1,1 1,2 STOPS 4\n"
+      or replies == "b TRIP b 1 1,0 1,1 1,1 1,2 STOPS 2\na TRIP a 3 0,1 1,1 1,1 2,1 STOPS 4\n"
+  })
+}
+
 test "a stay goes ahead of another robot only if all of it fits" with scenarios {
   with_server(crossing, () => {
     expect ask("PARK a 0,1") == "OK" and ask("PARK b 1,0") == "OK"
@@ -446,6 +455,18 @@ test "a plan that's spoiled during its search is planned again before it's answe
     Searches.end("ann")
     expect send("") == "a TRIP ann 2 0,1 1,1 2,1\n"
     expect Searches.begun_so_far() == "ann bob ann"
+  })
+}
+
+test "canceling a trip with stops ends its whole search"
+    with scenarios, Searches = SearchLog {}, Planning = SlowPlanner {} {
+  with_server(corridor, () => {
+    expect send("1 PARK ann 0,0\n") == "1 OK\n"
+    expect send("a TRIP ann 2,1:1 4,0:1 1,0\n") == ""
+    expect send("2 CANCEL ann\n") == "a ERR canceled\n2 OK\n"
+    Searches.end("ann")
+    expect send("") == "" and Searches.begun_so_far() == "ann"
+    expect ask("STATUS") == "PARKED ann 0,0\nOK 0"
   })
 }
 
