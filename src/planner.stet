@@ -53,6 +53,16 @@ fn Frontier.offer(edit self, place: Int, entry: Entry, ticks_left: Int) {
   @candidates.push(candidate, is_more_promising)
 }
 
+// Whether there's now a sooner way into the candidate's gap, or one that's as soon and on a later
+// leg. Without the second test, each leg would search a crowded floor all over again.
+fn Frontier.has_better_than(self, candidate: Candidate, gap_count: Int) -> Bool {
+  for later in candidate.place + gap_count..@entries.size by gap_count {
+    if @entries[later].tick <= candidate.tick { return true }
+  }
+
+  @entries[candidate.place].tick < candidate.tick
+}
+
 // Plans for a parked robot, which may depart at `earliest` or later. It serves the stops in order,
 // and then stays at `goal`.
 pub fn plan(fleet: Fleet, robot: Str, stops: [Stop], goal: Cell, earliest: Tick) -> Route? {
@@ -70,8 +80,7 @@ pub fn plan(fleet: Fleet, robot: Str, stops: [Stop], goal: Cell, earliest: Tick)
 
   while frontier.candidates.pop(is_more_promising) is some(best)
       and best.estimate <= earliest + max_trip_ticks {
-    // A sooner way in may have been found since.
-    if best.tick > frontier.entries[best.place].tick { continue }
+    if frontier.has_better_than(best, gap_count) { continue }
     (leg, here) = (best.place / gap_count, table.gaps[best.place % gap_count])
     if leg == stops.size and here.cell == goal and here.last == end_of_time {
       path = trace_back(table.gaps, frontier.entries, best.place)
