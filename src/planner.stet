@@ -9,7 +9,7 @@
 //
 // It only proposes a route. `Fleet.grant` decides whether that's safe.
 import ./fleet { Fleet }
-import ./floor { Cell }
+import ./floor { Cell, Floor }
 import ./route { Route, Stop, Tick }
 import ./timetable { Gap, Timetable, end_of_time }
 
@@ -63,6 +63,15 @@ fn Frontier.has_better_than(self, candidate: Candidate, gap_count: Int) -> Bool 
   @entries[candidate.place].tick < candidate.tick
 }
 
+// Whether other robots leave no time for one of the stays, or one of them keeps the goal. That's
+// the usual reason for `no_path`, and the search would go through every leg before it found out.
+fn needs_taken_cell(table: Timetable, ground: Floor, stops: [Stop], goal: Cell) -> Bool {
+  table.gaps_of(ground.index_of(goal)).last()?.last != end_of_time
+    or stops.any(
+      stop => table.gaps_of(ground.index_of(stop.cell)).all(gap => gap.last - gap.first < stop.stay)
+    )
+}
+
 // Plans for a parked robot, which may depart at `earliest` or later. It serves the stops in order,
 // and then stays at `goal`.
 pub fn plan(fleet: Fleet, robot: Str, stops: [Stop], goal: Cell, earliest: Tick) -> Route? {
@@ -70,6 +79,8 @@ pub fn plan(fleet: Fleet, robot: Str, stops: [Stop], goal: Cell, earliest: Tick)
 
   ground = fleet.floor
   table = Timetable(fleet, robot, earliest)
+  if needs_taken_cell(table, ground, stops, goal) { return none }
+
   gap_count = table.gaps.size
   legs = legs_of(stops, goal)
   origin = fleet.routes[robot].goal()

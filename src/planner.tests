@@ -73,6 +73,18 @@ test "a robot crosses a stop without serving it, if the stay doesn't fit yet" {
   expect errand(fleet, "2,0:2", "2,1") == "1 0,0 1,0 2,0 2,1 2,1 2,0 2,0 2,0 2,1 [6]"
 }
 
+test "a cell that another robot will keep can be a stop until then, but not a goal" {
+  var fleet = fleet_on("...", "0,0 2,0")
+  expect fleet.grant("bob", trip(4, "2,0 1,0")) is :granted
+  expect errand(fleet, "1,0:2", "0,0") == "1 0,0 1,0 1,0 1,0 0,0 [2]"
+  expect errand(fleet, "1,0:3", "0,0") is none
+
+  table = Timetable(fleet, "ann", 1)
+  expect not needs_taken_cell(table, fleet.floor, stops_at("1,0:3"), cell_at("0,0"))
+  expect needs_taken_cell(table, fleet.floor, stops_at(each("1,0:4", "2,0:0")), cell_at("0,0"))
+  expect needs_taken_cell(table, fleet.floor, [], cell_at(each("1,0", "2,0")))
+}
+
 test "the 10,000 ticks cover the stays" {
   fleet = fleet_on("...", "0,0")
   expect plan(fleet, "ann", stops_at("1,0:4999 1,0:4999"), cell_at("2,0"), 1)?.arrival() == 10_001

@@ -84,6 +84,10 @@ pub fn Timetable.gaps_from(self, cell_index: Int, tick: Int) -> (Int, Int) {
   (start + @gaps[start..end].partition_point(gap => gap.last < tick), end)
 }
 
+pub fn Timetable.gaps_of(self, cell_index: Int) -> [Gap] {
+  @gaps[@starts[cell_index]..@starts[cell_index + 1]]
+}
+
 // Whether a move that ends at `arrival` would cross a robot that's making the opposite move.
 pub fn is_swap(from: Gap, to: Gap, arrival: Int) -> Bool {
   from.last == arrival - 1 and to.first == arrival and from.taken_by == to.left_by
