@@ -12,6 +12,8 @@ const max_line_size = 1 << 17
 
 fn main() {
   with_server("rush hour", shelves(), rush_hour)
+  with_server("corners", draw((_, _) => true), corners)
+  with_server("stations", shelves(), stations)
   run_convoy(48)  // slow/full_convoy.stet runs it with every robot.
 }
 
@@ -112,6 +114,75 @@ fn check_for_collisions(trips: [Trip]) {
     }
   }
 }
+
+// ## A trip with the most stops, twice around the largest floor
+
+fn corners(edit link: Connection) {
+  laps = "511,0:10 511,511:10 0,511:10 0,0:10 ".repeat(2)
+  call(edit link, "PARK a 0,0")
+  line = ask_in_time(edit link, "TRIP a {laps}0,1")
+  if not line.starts_with("c TRIP a 1 0,0 ")
+      or not line.ends_with(" 0,1 STOPS 512 1033 1554 2075 2596 3117 3638 4159")
+      or line.count(",") != 4170 {
+    panic("the trip around the corners is wrong")
+  }
+
+  call(edit link, "RELEASE a")
+  call(edit link, "PARK b 0,1")
+  if ask_in_time(edit link, "TRIP a {laps}0,1") != "c ERR no_path" { panic("the goal is taken") }
+
+  // This goal is free but fenced in, so every leg is searched across the whole floor.
+  for i, cell in ["8,9", "10,9", "9,8", "9,10"] { call(edit link, "PARK fence{i} {cell}") }
+
+  if ask_in_time(edit link, "TRIP a {laps}9,9") != "c ERR no_path" { panic("the goal is shut in") }
+}
+
+fn ask_in_time(edit link: Connection, command: Str) -> Text {
+  start = Clock.monotonic()
+  link.send("c {command}\n")
+  line = receive(edit link)
+  if Clock.monotonic() - start > 10s { panic("an answer took over 10 s") }
+  line
+}
+
+// ## 36 robots ask at once to visit two of six stations, and come back
+
+fn stations(edit link: Connection) {
+  stay = 20
+  homes = List.filled_by(36, i => "12,{i * 3}")
+  visits = List.filled_by(homes.size, i => ["100,{i % 6 * 15}", "100,{i / 6 * 15}"])
+  for i, home in homes { call(edit link, "PARK r{i} {home}") }
+
+  for i, home in homes {
+    link.send("{i} TRIP r{i} {visits[i][0]}:{stay} {visits[i][1]}:{stay} {home}\n")
+  }
+
+  var trips = List<Trip>(), answered = Set<Int>()
+  for _ in homes {
+    line = receive(edit link)
+    (path, stops) = line.cut_text(" STOPS ")
+    words = path.words().list()
+    [tag, "TRIP", _, depart, origin, ..] = words else panic("no trip: {line}")
+    i = number(tag)
+    if not answered.add(i) { panic("a call was answered twice") }
+    if origin != homes[i] or words.last() != homes[i] { panic("a trip has a wrong end") }
+    trip = Trip { depart: number(depart), cells: words[4..].map(cell => "{cell}") }
+
+    [first, second] = (stops else "").words().map(number) else panic("a trip has the wrong stops")
+    if second < first + stay { panic("the stops are out of order") }
+    for stayed in 0..=stay {
+      if trip.at(first + stayed) != visits[i][0] or trip.at(second + stayed) != visits[i][1] {
+        panic("a robot isn't at its station")
+      }
+    }
+
+    trips.push(trip)
+  }
+
+  check_for_collisions(trips)
+}
+
+fn number(word: Str) -> Int { word.to_int() else panic("that isn't a number") }
 
 // ## Every robot has a trip of the greatest length
 
