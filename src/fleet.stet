@@ -1,7 +1,7 @@
 // The robots, and the routes that are reserved for them. Only this module can change those.
 import ./floor { Cell, Floor }
 import ./refusal { Refusal }
-import ./route { Route, Tick, can_drive, position, stay_apart }
+import ./route { Route, Stop, Tick, can_drive, position, serves_in_order, stay_apart }
 
 pub const max_robots = 256
 
@@ -190,4 +190,20 @@ pub proof fn robot_keeps_its_cell(fleet: Fleet, robot: Text, other: Text, tick: 
   require not fleet.has_trip(robot) or fleet.now < fleet.routes[robot].depart
 
   claim position(fleet.routes[other], tick) != position(fleet.routes[robot], fleet.now)
+}
+
+// While a station works by the tick that it was given for stop i, that robot is there and no other
+// is. By then the trip can't be given back, and until then the robot can't be sent elsewhere.
+pub proof fn station_has_its_robot(fleet: Fleet, robot: Text, stops: [Stop], i: Int, tick: Int) {
+  require fleet.routes.has(robot), serves_in_order(fleet.routes[robot], stops), 0 <= i < stops.size
+  require tick >= fleet.now, 0 <= tick - fleet.routes[robot].stop_ticks[i] <= stops[i].stay
+
+  claim every name, reserved in fleet.routes {
+    (position(reserved, tick) == stops[i].cell) == (name == robot)
+  }
+
+  claim tick >= fleet.routes[robot].depart
+  claim tick == fleet.now or fleet.has_trip(robot)
+
+  route.stops_follow_departure(fleet.routes[robot], stops, i)
 }

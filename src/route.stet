@@ -127,6 +127,14 @@ spec fn is_served_at(route: Route, stop: Stop, tick: Int) -> Bool {
     and every during in tick..tick + stop.stay + 1 { position(route, during) == stop.cell }
 }
 
+pub proof fn stops_follow_departure(route: Route, stops: [Stop], i: Int) {
+  require serves_in_order(route, stops), 0 <= i < stops.size
+
+  claim route.stop_ticks[i] >= route.depart
+
+  if i > 0 { stops_follow_departure(route, stops, i - 1) }
+}
+
 // ## Conflicts
 
 // The robots aren't in one cell at `tick`, and don't swap cells on their way to the next. One whose
