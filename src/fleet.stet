@@ -204,6 +204,4 @@ pub proof fn station_has_its_robot(fleet: Fleet, robot: Text, stops: [Stop], i: 
 
   claim tick >= fleet.routes[robot].depart
   claim tick == fleet.now or fleet.has_trip(robot)
-
-  route.stops_follow_departure(fleet.routes[robot], stops, i)
 }

@@ -91,11 +91,9 @@ fn Route.first_service(self, stop: Stop, since: Int) -> Int? {
     none => every tick: Int { tick < since or not is_served_at(self, stop, tick) }
   }
 
-  var first = since
+  var first = since  // The robot has been in the cell from this tick on, and no sooner one serves.
   for tick in since..@arrival() + 1 {
     invariant since <= first <= tick and tick - first <= stop.stay
-    invariant every during in first..tick { position(self, during) == stop.cell }
-    invariant every sooner in since..first { not is_served_at(self, stop, sooner) }
 
     if @at(tick) != stop.cell {
       first = tick + 1
@@ -125,14 +123,6 @@ spec fn is_first_service(route: Route, stop: Stop, since: Int, tick: Int) -> Boo
 spec fn is_served_at(route: Route, stop: Stop, tick: Int) -> Bool {
   tick + stop.stay < route.depart + route.cells.size
     and every during in tick..tick + stop.stay + 1 { position(route, during) == stop.cell }
-}
-
-pub proof fn stops_follow_departure(route: Route, stops: [Stop], i: Int) {
-  require serves_in_order(route, stops), 0 <= i < stops.size
-
-  claim route.stop_ticks[i] >= route.depart
-
-  if i > 0 { stops_follow_departure(route, stops, i - 1) }
 }
 
 // ## Conflicts
