@@ -77,29 +77,35 @@ A trip's goal is the robot's for good, but a stop is reserved only while the pat
 - A finished plan that passes the checks below is granted exactly when its search is open, it departs in the future, and it conflicts with no reservation as they stand then. Granting it changes no other robot's path.
 - A search that reserves a path queues that path as its call's answer, and never queues one that it didn't reserve.
 - `no_path` is given only for an attempt that found nothing, and only if every trip that could be granted for the call then was open to that attempt too. It is given if nothing has changed and the attempt skipped no tick. That the planner overlooks no trip is only tested.
-- A result that has gone stale leaves its search unanswered, and in line for another attempt at the same goal. If searches are waiting and none is running, asking for the next attempt gives one.
+- A result that has gone stale leaves its search unanswered, and in line for another attempt at the same stops and goal. If searches are waiting and none is running, asking for the next attempt gives one.
 - Starting an attempt changes no reservation and no reply, and ending one changes no other robot's search.
+
+**Stops**
+- A path that's granted serves every stop of its call, in order and for its full stay, and doesn't end before the last stay does. The ticks in its answer are the earliest at which it does so. This is checked on every grant, as below.
+- From each of those ticks to the end of that stay, the reservations have that robot at the stop, and no other. By then the trip can't be given back, and until the stay is over the robot is `busy`.
+- A search reserves either its whole path or nothing, and giving a trip back frees all of it but the cell that the robot is in.
 
 ### Where the proofs stop
 They run from a call that has been parsed to a reply that's queued, and are about steps that don't panic. If a step panics, its changes are dropped, and its search gets `search_failed` or its connection is closed. They don't show that a search ever ends. They share four small definitions with the code, which are only tested: which cells are open, when a trip is over, the path of a parked robot, and whether an attempt's search is still open.
 
 ### Checked on every grant
-The planner isn't proved, so each plan is checked as the server runs. Its robot has to be parked, and the path has to begin where that robot stands, end at the call's goal, depart no earlier than the call's tick, stay on open floor and never jump. A plan that fails gets `search_failed`. A plan that can't be granted is also checked against the reservations that its attempt began with, and gets `search_failed` if it didn't fit those either.
+The planner isn't proved, so each plan is checked as the server runs. Its robot has to be parked, and the path has to begin where that robot stands, serve the call's stops at the ticks that it gives, end at the call's goal, depart no earlier than the call's tick, stay on open floor and never jump. A plan that fails gets `search_failed`. A plan that can't be granted is also checked against the reservations that its attempt began with, and gets `search_failed` if it didn't fit those either.
 
 It's proved that these checks can't be got around: every path in an answer is such a path, every reserved path can be driven, and no change to the reservations moves a robot at the present tick or alters a trip that's under way.
 
 ### Only tested
-- The planner finds the soonest path to the goal if there is one within 10,000 ticks. It's compared with a plain search that tries every move at every tick, and so is each `no_path`, as it's answered.
+- The planner finds the path through the stops to the goal that ends soonest, if there is one within 10,000 ticks. It's compared with a plain search that tries every move at every tick, and so is each `no_path`, as it's answered.
 - Every search is answered in the end, whatever order plans finish in. Each reply to a run of random calls is compared with a plain model's.
+- Of several reasons to refuse a call, it's given the first in the table.
 - The floor and each line are read correctly, and each reply is written correctly and sent in order.
 - A connection that's closed, half closed, idle or sends a bad line has its searches canceled, and keeps its trips.
 - Eight searches run at once, the oldest goes next, and one that's canceled or fails gives up its place. These tests hold a search back or break it before it reaches its helper thread. Stopping that thread is left to Stet's library.
-- The built server routes 256 robots at once across the largest floor (test/run.stet), and holds 255 trips of the greatest length (slow/full_convoy.stet).
+- The built server routes 256 robots at once across the largest floor, takes one around it with eight stops, and has 36 share six stations (test/run.stet). It holds 255 trips of the greatest length (slow/full_convoy.stet).
 
 ## How it's built
 | In src/ | |
 |-|-|
-| floor, route | The grid, timed paths, and when two of them conflict |
+| floor, route | The grid, timed paths, when one serves its stops, and when two conflict |
 | fleet | The reservations, and the only code that changes them |
 | timetable, planner | The search, which works on a copy of the fleet |
 | dispatcher | Carries out calls, and decides what becomes of each finished plan |
