@@ -1,7 +1,7 @@
 # Notes
 
 ## Open questions
-None.
+- **What should happen to a delay that would run into another robot?** The ticket lists only `unknown_robot`, `no_trip` and `too_long`, but a held robot may be in the way of one that's due behind it, or come too late to a cell further on. Granting that would break rules 1 to 3, and moving the other trip would break rule 10. So it's refused with `ERR reserved`, after those three. The cost is that a packer can't always get more time: at a busy station, the controller first has to delay or give back the trips that come next, and the refusal doesn't say whose they are. A call that delays several robots together would help, but the ticket doesn't ask for one.
 
 ## Rules that must always hold
 1. Two robots are never in one cell at the same tick, at a stop or anywhere else.
@@ -13,6 +13,8 @@ None.
 7. A call is refused only for a reason that's true, and a refused call changes no reservation.
 8. A granted path serves every stop that was asked for, in order, for its full stay, at the ticks that the controller is told.
 9. A trip is reserved whole or not at all.
+10. A delay never changes where its robot is or has been, or any other robot's trip.
+11. A delayed trip visits the same cells in the same order, and still serves every stop for at least its full stay.
 
 ## Other rules
 - A robot may enter a cell in the tick that another leaves it, unless the two swap.
@@ -24,9 +26,13 @@ None.
 - A trip without stops to the cell that the robot is in is granted, as a path of that one cell.
 - A path is the soonest that there was when its attempt began. It's granted even if a sooner one has opened since.
 - A trip departs at the next tick at the earliest. Each time that its departure passes during the search, the next attempt looks twice as far ahead.
-- `no_path` means that no path serves every stop and arrives within 10,000 ticks of the last attempt's earliest departure, stays included, given the reservations when it's answered. So a search that found none tries again if it had looked past the next tick, or if a robot was removed, gave back a trip or set off meanwhile. The second counts as being spoiled.
+- `no_path` means that no path serves every stop and arrives within 10,000 ticks of the last attempt's earliest departure, stays included, given the reservations when it's answered. So a search that found none tries again if it had looked past the next tick, or if a robot was removed, gave back a trip, was delayed or set off meanwhile. The second counts as being spoiled.
 - Waiting counts toward those 10,000 ticks. So a trip of one move gets `no_path` if another robot is booked through its goal 20,000 ticks ahead.
 - A trip's first cell is reserved for all later ticks until the trip starts, since it may be given back. A trip that needs that cell gets `no_path` until then, and has to be asked for again. In an aisle, that's any robot that asks to follow another before the other has set off.
+- `DELAY` makes the rest of a trip 1 to 10,000 ticks later, without a search. A trip that hasn't started departs later, and can be given back until then. One that has started waits in the cell that it's in at the present tick.
+- A delayed path may last 10,000 ticks from departure to arrival. A later departure doesn't count toward that, so there's no limit to how often a trip is delayed before it starts.
+- After a delay, each stop's tick is again the earliest at which the path serves it. So holding a robot in a stop's cell that it was only to cross can make that stop's tick earlier, and even one that has passed.
+- A delay doesn't wait for open searches. It can spoil one, however often that has been spoiled before.
 - The server never moves a parked robot or changes a granted trip to make room.
 - Up to eight searches run at once, and the oldest goes next. Once one has been spoiled three times, later ones start no attempt until it's answered.
 - A search that panics, runs out of memory or comes back with a wrong plan gets `search_failed`, and isn't tried again. The log says why.
@@ -35,7 +41,7 @@ None.
 - A new connection never takes over from one that has made a call. If the link dies silently, the controller gets `BYE full` for up to a minute.
 - A controller that closes only its sending side has hung up, so its searches are canceled.
 - Reservations don't survive a restart. After one, the controller has to stop its robots and park them again.
-- A breakdown can't be reported. A trip that has started is taken to run as granted.
+- A breakdown can't be reported. A trip that has started is taken to run as granted, apart from its delays.
 - A trip may run past tick 10^15, which is the last that `TICK` can name.
 - The server doesn't check that tags are unique.
 - A floor that can't be read or isn't valid ends the server with exit code 1.
