@@ -2,6 +2,7 @@
 import ./floor { Cell, Floor }
 
 pub type Tick = Int where 0 <= it <= 1 << 60
+pub type DelayTicks = Int where 1 <= it <= 10_000
 
 // A cell to visit on the way. If it's served at tick t, the robot is there from t to `t + stay`.
 pub data Stop { cell: Cell, stay: Tick }
@@ -11,7 +12,8 @@ pub data Stop { cell: Cell, stay: Tick }
 pub type Route {
   pub readonly depart: Tick,
   pub readonly cells: Frozen<List<Cell>>,
-  pub readonly stop_ticks: List<Int> = [],  // when each of its trip's stops is served
+  pub readonly stops: List<Stop> = [],
+  pub readonly stop_ticks: List<Int> = [],  // when each of those is served
 } where cells.size >= 1
 
 pub fn Route.new(depart: Tick, take cells: List<Cell>) -> Route {
@@ -69,13 +71,13 @@ pub fn Route.with_stops(self, stops: [Stop]) -> Route? {
     since = tick + stop.stay
   }
 
-  Route { ..self, stop_ticks }
+  Route { ..self, stops, stop_ticks }
 }
 
 pub fn Route.serves(self, stops: [Stop]) -> Bool {
   claim result == serves_in_order(self, stops)
 
-  if @stop_ticks.size != stops.size { return false }
+  if @stops != stops or @stop_ticks.size != stops.size { return false }
   var since: Int = @depart
   for i, stop in stops {
     if @first_service(stop, since) != @stop_ticks[i] { return false }
@@ -105,9 +107,10 @@ fn Route.first_service(self, stop: Stop, since: Int) -> Int? {
   none
 }
 
-// Each stop has a tick, which is the first that serves it once the stop before it is over.
+// These are the route's stops, and each has a tick, which is the first that serves it once the stop
+// before it is over.
 pub spec fn serves_in_order(route: Route, stops: [Stop]) -> Bool {
-  route.stop_ticks.size == stops.size and every i, stop in stops {
+  route.stops == stops and route.stop_ticks.size == stops.size and every i, stop in stops {
     since = if i == 0 { route.depart } else { route.stop_ticks[i - 1] + stops[i - 1].stay }
     is_first_service(route, stop, since, route.stop_ticks[i])
   }
@@ -123,6 +126,23 @@ spec fn is_first_service(route: Route, stop: Stop, since: Int, tick: Int) -> Boo
 spec fn is_served_at(route: Route, stop: Stop, tick: Int) -> Bool {
   tick + stop.stay < route.depart + route.cells.size
     and every during in tick..tick + stop.stay + 1 { position(route, during) == stop.cell }
+}
+
+// ## Delays
+
+// The same trip, with all that comes after `now` made later by `ticks`.
+pub fn Route.delayed(self, now: Tick, ticks: DelayTicks) -> Route {
+  require now < @arrival()
+
+  path = if @has_started(now) {
+    driven = now - @depart
+    Route(@depart, @cells[..driven] + List.filled(ticks, @cells[driven]) + @cells[driven..])
+  } else {
+    Route { depart: @depart + ticks, cells: @cells }
+  }
+
+  // The wait may let a stop be served sooner, so its tick can't just be shifted.
+  path.with_stops(@stops) else panic("a wait cuts no stay short")
 }
 
 // ## Conflicts

@@ -63,5 +63,37 @@ test "a stop isn't served out of turn, too briefly, or by standing still outside
 
 test "a route doesn't serve its stops at ticks that are wrong, late, missing or extra" {
   stop_ticks: List<Int> = each([6], [7], [9], [], [8, 8])
-  expect not Route { ..there_and_back(), stop_ticks }.serves(stops_at("1,0:1"))
+  stops = stops_at("1,0:1")
+  expect not Route { ..there_and_back(), stops, stop_ticks }.serves(stops)
+}
+
+fn there_and_back_for(stops: Str) -> Route {
+  there_and_back().with_stops(stops_at(stops)) else panic("the stops are served")
+}
+
+test "a route doesn't serve other stops than its own, even if their ticks would be the same" {
+  expect not there_and_back_for("1,0:1").serves(stops_at("1,0:2"))
+}
+
+test "a delay puts off the departure, or once that has come, holds the robot where it is" {
+  (now, expected): (Tick, Route) = each(
+    (0, trip(7, "0,0 1,0 2,0")),
+    (4, trip(7, "0,0 1,0 2,0")),
+    (5, trip(5, "0,0 0,0 0,0 1,0 2,0")),
+    (6, trip(5, "0,0 1,0 1,0 1,0 2,0")),
+  )
+  expect trip(5, "0,0 1,0 2,0").delayed(now, 2) == expected
+}
+
+test "a delay moves the stops that are still to come, and not those that have begun" {
+  (now, ticks): (Tick, List<Int>) =
+    each((4, [10, 11, 14]), (6, [10, 11, 14]), (7, [7, 11, 14]), (8, [7, 8, 14]), (10, [7, 8, 14]))
+  expect there_and_back_for("2,0:0 1,0:2 0,0:0").delayed(now, 3).stop_ticks == ticks
+}
+
+test "a wait in a cell that the robot was only to cross serves its stop, if it's long enough" {
+  route = there_and_back_for("1,0:2")
+  expect route.stop_ticks == [8]
+  expect route.delayed(6, 1).stop_ticks == [9] and route.delayed(6, 2).stop_ticks == [6]
+  expect route.delayed(6, 1).delayed(7, 1).stop_ticks == [6]
 }
