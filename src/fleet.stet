@@ -1,7 +1,7 @@
 // The robots, and the routes that are reserved for them. Only this module can change those.
 import ./floor { Cell, Floor }
 import ./refusal { Refusal }
-import ./route { Route, Stop, Tick, can_drive, position, serves_in_order, stay_apart }
+import ./route { DelayTicks, Route, Stop, Tick, can_drive, position, serves_in_order, stay_apart }
 
 pub const max_robots = 256
 
@@ -15,14 +15,16 @@ pub type Fleet {
     every b, b_route in @routes { a == b or stay_apart(a_route, b_route, @now) }
   }
   claim every _, reserved in @routes { can_drive(reserved, @floor) }
-  // The robots are real, so no change may move one, or touch a trip that it's in the middle of.
+  // The robots are real, so no change may move one.
   claim every method {
     @floor == old @floor and @now >= old @now and every robot, was in old @routes {
-      if was.depart <= old @now < was.arrival() {
-        @routes.get(robot) == was
-      } else if @routes.get(robot) is some(next) {
-        position(next, old @now) == position(was, old @now)
-      }
+      if @routes.get(robot) is some(next) { position(next, old @now) == position(was, old @now) }
+    }
+  }
+  // Only a delay may touch a trip that's under way.
+  claim every method except [delay] {
+    every robot, was in old @routes {
+      if was.depart <= old @now < was.arrival() { @routes.get(robot) == was }
     }
   }
 
@@ -124,8 +126,8 @@ pub fn Fleet.grant(edit self, robot: Str, plan: Route) -> Verdict {
   :granted
 }
 
-// Whether a robot may have got out of the way since `before`: by being removed, by giving back its
-// trip, or by setting off from the cell that it kept.
+// Whether a robot may have got out of the way since `before`: by being removed, by giving back or
+// delaying its trip, or by setting off from the cell that it kept.
 pub fn Fleet.has_made_room_since(self, before: Fleet) -> Bool {
   claim if identical(self, before) { not result }
 
@@ -173,6 +175,16 @@ pub fn Fleet.give_back(edit self, robot: Str) {
   }
 
   @routes[robot] = parked
+}
+
+// Makes the rest of a trip later, unless that would put the robot in another's way.
+pub fn Fleet.delay(edit self, robot: Str, ticks: DelayTicks) {
+  trip = @routes.get(robot) else fail Refusal.unknown_robot
+  if not @has_trip(robot) { fail Refusal.no_trip }
+  delayed = trip.delayed(@now, ticks)
+  if delayed.arrival() - delayed.depart > route.max_trip_ticks { fail Refusal.too_long }
+  if not @has_room_for(robot, delayed) { fail Refusal.reserved }
+  @routes[robot] = delayed
 }
 
 // What the fleet's claim comes to, in terms of where its robots are.

@@ -54,6 +54,53 @@ test "only a trip that hasn't started can be given back" {
   expect fleet.give_back("ann") fails :no_trip
 }
 
+test "a delay frees the ticks that the trip had, and reserves the later ones" {
+  var fleet = crossing()
+  expect fleet.grant("ann", trip(1, "0,1 1,1 2,1")) is :granted
+  fleet.delay("ann", 1)
+  expect fleet.grant("bob", trip(2, "1,0 1,1 1,2")) is :spoiled
+  expect fleet.grant("bob", trip(1, "1,0 1,1 1,2")) is :granted
+}
+
+test "a delay that would run into another robot is refused, and changes nothing" {
+  (bobs, ticks): (Str, DelayTicks) = each(
+    ("1,0 1,1 1,2", 1),      // Ann would reach the crossing as Bob does,
+    ("1,0 1,1", 9000),       // or after he has parked there,
+    ("1,0 1,1 0,1 0,2", 2),  // or swap cells with him,
+    ("1,0 0,0 0,1 0,2", 3),  // or still be in her cell when he comes.
+  )
+  var fleet = crossing()
+  expect fleet.grant("ann", trip(1, "0,1 1,1 2,1")) is :granted
+  fleet.advance(1)
+  expect fleet.grant("bob", trip(2, bobs)) is :granted
+
+  before = fleet
+  expect fleet.delay("ann", ticks) fails :reserved
+  expect fleet == before
+}
+
+test "a longer delay may fit where a shorter one doesn't" {
+  var fleet = crossing()
+  expect fleet.grant("ann", trip(1, "0,1 1,1 2,1")) is :granted
+  expect fleet.grant("bob", trip(2, "1,0 1,1 1,2")) is :granted
+  expect fleet.delay("ann", 1) fails :reserved
+  expect fleet.delay("ann", 2) succeeds
+}
+
+test "a delay's refusals come in order" {
+  var fleet = crossing()
+  expect fleet.delay("cy", 10_000) fails :unknown_robot
+  expect fleet.delay("ann", 10_000) fails :no_trip
+  expect fleet.grant("ann", trip(1, "0,1 1,1 2,1")) is :granted
+  expect fleet.grant("bob", trip(5, "1,0 1,1")) is :granted
+  expect fleet.delay("ann", 10_000) fails :reserved  // A later departure makes the path no longer.
+  fleet.advance(1)
+  expect fleet.delay("ann", 9999) fails :too_long
+  expect fleet.delay("ann", 9998) fails :reserved
+  fleet.advance(3)
+  expect fleet.delay("ann", 10_000) fails :no_trip
+}
+
 test "a fleet has at most 256 robots" {
   var fleet = Fleet(floor.parse(".".repeat(257)))
   for x in 0..256 { fleet.park("r{x}", cell_at("{x},0")) }

@@ -10,11 +10,8 @@
 // It only proposes a route. `Fleet.grant` decides whether that's safe.
 import ./fleet { Fleet }
 import ./floor { Cell, Floor }
-import ./route { Route, Stop, Tick }
+import ./route { Route, Stop, Tick, max_trip_ticks }
 import ./timetable { Gap, Timetable, end_of_time }
-
-// A trip has to arrive within this many ticks of its earliest departure, which bounds its size.
-pub const max_trip_ticks = 10_000
 
 // Where a leg ends, and the fewest ticks that the trip can take from there, stays included.
 data Leg { end: Cell, ticks_after: Int }

@@ -1,6 +1,10 @@
 // A timed path, and the rule for when two of them can share the floor.
 import ./floor { Cell, Floor }
 
+// This bounds a path's size. A plan has to arrive within this many ticks of its earliest departure,
+// and a delayed trip within as many of its own.
+pub const max_trip_ticks = 10_000
+
 pub type Tick = Int where 0 <= it <= 1 << 60
 pub type DelayTicks = Int where 1 <= it <= 10_000
 
