@@ -2,11 +2,11 @@
 //
 // Nothing here waits. A search works on a `Job`, which has a copy of the fleet, so it reserves
 // nothing until its plan comes back to `finish`.
-import ./fleet { Fleet, fits, is_free, max_robots, only_reserves }
+import ./fleet { Fleet, delay_collides, fits, is_free, max_robots, only_delays, only_reserves }
 import ./floor { Cell }
 import ./protocol { Answer, Call, Command, Reply }
 import ./refusal { Refusal }
-import ./route { Route, Stop, Tick, position, serves_in_order }
+import ./route { Route, Stop, Tick, delayed_length, position, serves_in_order }
 
 const max_stops = 8
 
@@ -110,7 +110,7 @@ pub fn Dispatcher.handle(edit self, call: Call) {
   claim if every reason: Refusal { not is_reason(old self, call.command, reason) } {
     changes_fleet(old @fleet, @fleet, call.command)
       and changes_searches(old @searches, @searches, call)
-      and @outbox == old @outbox + replies_to(old self, call)
+      and @outbox == old @outbox + replies_to(old self, @fleet, call)
   }
 
   answer = @run(call) catch refusal { :refused(refusal) }
@@ -137,6 +137,14 @@ spec fn is_reason(dispatcher: Dispatcher, command: Command, refusal: Refusal) ->
     (:cancel(robot), :no_search) => fleet.routes.has(robot) and not searches.has(robot)
     (:release(robot), :no_trip) => fleet.routes.has(robot) and not fleet.has_trip(robot)
     (:release(robot), :started) => fleet.has_trip(robot) and fleet.routes[robot].depart <= fleet.now
+    (:delay(robot, _), :unknown_robot) => not fleet.routes.has(robot)
+    (:delay(robot, _), :no_trip) => fleet.routes.has(robot) and not fleet.has_trip(robot)
+    (:delay(robot, ticks), :too_long) => {
+      fleet.has_trip(robot) and delayed_length(fleet.routes[robot], fleet.now, ticks) > 10_000
+    }
+    (:delay(robot, ticks), :reserved) => {
+      fleet.has_trip(robot) and delay_collides(fleet, robot, ticks)
+    }
     (:tick(tick), :past_tick) => tick < fleet.now
     else => false
   }
@@ -151,6 +159,7 @@ spec fn changes_fleet(before: Fleet, after: Fleet, command: Command) -> Bool {
       before.routes.get(robot) is some(trip)
         and only_reserves(before, after, robot, Route.parked(position(trip, before.now)))
     }
+    :delay(robot, ticks) => only_delays(before, after, robot, ticks)
     :tick(tick) => after.now == tick and identical(after.routes, before.routes)
     :trip(_, _, _, _) | :cancel(_) | :status => identical(after, before)
   }
@@ -172,13 +181,16 @@ spec fn changes_searches(before: Map<Text, Search>, after: Map<Text, Search>, ca
 }
 
 // The replies that it gets at once.
-spec fn replies_to(before: Dispatcher, call: Call) -> [Reply] {
+spec fn replies_to(before: Dispatcher, after: Fleet, call: Call) -> [Reply] {
   ok = Reply { tag: call.tag, answer: :ok }
   match call.command {
     :trip(_, _, _, _) => []
     :status => [Reply { tag: call.tag, answer: :status(before.fleet) }]
     :cancel(robot) if before.searches.get(robot) is some(search) => {
       [Reply { tag: search.tag, answer: :refused(:canceled) }, ok]
+    }
+    :delay(robot, _) if after.routes.get(robot) is some(delayed) => {
+      [Reply { tag: call.tag, answer: :trip(robot, delayed) }]
     }
     else => [ok]
   }
@@ -202,6 +214,10 @@ fn Dispatcher.run(edit self, call: Call) -> Answer? {
     :tick(tick) => @fleet.advance(tick)
     :cancel(robot) => @cancel(robot)
     :release(robot) => @fleet.give_back(robot)
+    :delay(robot, ticks) => {
+      @fleet.delay(robot, ticks)
+      return :trip(robot, @fleet.routes[robot])
+    }
     :trip(robot, stops, goal, not_before) => {
       @open_search(call.tag, robot, stops, goal, not_before)
       return none

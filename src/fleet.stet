@@ -177,6 +177,29 @@ pub fn Fleet.give_back(edit self, robot: Str) {
   @routes[robot] = parked
 }
 
+// If the robot were delayed, it would share a cell with another, swap cells with one, or enter the
+// cell of one whose trip hasn't started.
+pub spec fn delay_collides(fleet: Fleet, robot: Str, ticks: Int) -> Bool {
+  fleet.routes.get(robot) is some(trip) and any other, theirs in fleet.routes {
+    other != robot and any tick: Int {
+      here = route.delayed_position(trip, fleet.now, ticks, tick)
+      next = route.delayed_position(trip, fleet.now, ticks, tick + 1)
+      tick >= fleet.now
+        and (here == position(theirs, tick)
+          or (here == position(theirs, tick + 1) and next == position(theirs, tick))
+          or (here == theirs.cells[0] and fleet.now < theirs.depart))
+    }
+  }
+}
+
+// The robot's trip has been delayed, and nothing else has changed.
+pub spec fn only_delays(before: Fleet, after: Fleet, robot: Str, ticks: Int) -> Bool {
+  before.routes.get(robot) is some(trip)
+    and after.routes.get(robot) is some(delayed)
+    and route.is_delay_of(delayed, trip, before.now, ticks)
+    and only_reserves(before, after, robot, delayed)
+}
+
 // Makes the rest of a trip later, unless that would put the robot in another's way.
 pub fn Fleet.delay(edit self, robot: Str, ticks: DelayTicks) {
   trip = @routes.get(robot) else fail Refusal.unknown_robot

@@ -323,6 +323,80 @@ test "a stop that's badly written, or in the goal's place, is a bad line" with s
   with_server("...", () => { expect ask("TRIP a {rest}") == "* BYE bad_line" })
 }
 
+// ## Delays
+
+test "a robot is held at a station, and is busy until its new path ends" with scenarios {
+  with_server("......", () => {
+    expect ask("PARK a 0,0") == "OK" and ask("TRIP a 2,0:2 5,0").starts_with("TRIP a 1 ")
+    delayed = "TRIP a 1 0,0 1,0 2,0 2,0 2,0 2,0 2,0 2,0 3,0 4,0 5,0 STOPS 3"
+    expect ask("TICK 4") == "OK" and ask("DELAY a 3") == delayed
+    expect ask("TICK 10") == "OK"
+    close("controller")
+    wait(1s)
+
+    expect ask("STATUS") == "{delayed}\nOK 10" and ask("REMOVE a") == "ERR busy"
+    expect ask("TICK 11") == "OK" and ask("STATUS") == "PARKED a 5,0\nOK 11"
+  })
+}
+
+test "a trip that's delayed before it starts can be given back for longer" with scenarios {
+  with_server("......", () => {
+    expect ask("PARK a 0,0") == "OK" and ask("TRIP a 2,0:2 5,0").starts_with("TRIP a 1 ")
+    expect ask("DELAY a 4") == "TRIP a 5 0,0 1,0 2,0 2,0 2,0 3,0 4,0 5,0 STOPS 7"
+    expect ask("TICK 4") == "OK" and ask("RELEASE a") == "OK"
+    expect ask("STATUS") == "PARKED a 0,0\nOK 4"
+  })
+}
+
+test "a robot is held between stops, twice" with scenarios {
+  with_server("......", () => {
+    expect ask("PARK a 0,0") == "OK"
+    expect ask("TRIP a 1,0:1 4,0:1 5,0") == "TRIP a 1 0,0 1,0 1,0 2,0 3,0 4,0 4,0 5,0 STOPS 2 6"
+    expect ask("TICK 4") == "OK"
+    expect ask("DELAY a 2") == "TRIP a 1 0,0 1,0 1,0 2,0 2,0 2,0 3,0 4,0 4,0 5,0 STOPS 2 8"
+    expect ask("DELAY a 1") == "TRIP a 1 0,0 1,0 1,0 2,0 2,0 2,0 2,0 3,0 4,0 4,0 5,0 STOPS 2 9"
+  })
+}
+
+test "a trip that's delayed at the tick of its departure has still started" with scenarios {
+  with_server("...\n###\n...", () => {
+    expect ask("PARK a 0,0") == "OK" and ask("PARK b 0,2") == "OK"
+    expect ask("TRIP a 2,0") == "TRIP a 1 0,0 1,0 2,0"
+    expect ask("TRIP b 2,2") == "TRIP b 1 0,2 1,2 2,2"
+    delayed = "TRIP a 1 0,0 0,0 0,0 1,0 2,0"
+    expect ask("TICK 1") == "OK" and ask("DELAY a 2") == delayed
+    expect ask("RELEASE a") == "ERR started"
+    expect ask("STATUS") == "{delayed}\nTRIP b 1 0,2 1,2 2,2\nOK 1"
+  })
+}
+
+test "a robot that's unknown, parked or has arrived can't be delayed" with scenarios {
+  with_server("...", () => {
+    expect ask("DELAY a 1") == "ERR unknown_robot"
+    expect ask("PARK a 0,0") == "OK" and ask("DELAY a 1") == "ERR no_trip"
+    expect ask("TRIP a 2,0") == "TRIP a 1 0,0 1,0 2,0"
+    expect ask("TICK 3") == "OK" and ask("DELAY a 1") == "ERR no_trip"
+  })
+}
+
+test "a delayed path may last 10,000 ticks, and no more" with scenarios {
+  with_server("...", () => {
+    expect ask("PARK a 0,0") == "OK" and ask("TRIP a 1,0:9990 2,0").starts_with("TRIP a 1 ")
+    expect ask("TICK 2") == "OK" and ask("DELAY a 9") == "ERR too_long"
+    expect ask("DELAY a 8") == "TRIP a 1 0,0 {"1,0 ".repeat(9999)}2,0 STOPS 2"
+    expect ask("DELAY a 1") == "ERR too_long"
+  })
+}
+
+test "a delay of 10,000 ticks is granted, and one out of range is a bad line" with scenarios {
+  rest = each("", " 0", " -1", " 10001", " 1 2")
+  with_server("...", () => {
+    expect ask("PARK a 0,0") == "OK" and ask("TRIP a 2,0") == "TRIP a 1 0,0 1,0 2,0"
+    expect ask("DELAY a 10000") == "TRIP a 10001 0,0 1,0 2,0"
+    expect ask("DELAY a{rest}") == "* BYE bad_line"
+  })
+}
+
 // ## Searches that take a while
 
 // Each search goes by its robot's name.

@@ -2,7 +2,7 @@
 import ./fleet { Fleet }
 import ./floor { Cell }
 import ./refusal { Refusal }
-import ./route { Route, Stop, Tick }
+import ./route { DelayTicks, Route, Stop, Tick }
 
 const max_name_size = 32
 const max_tick = 1_000_000_000_000_000
@@ -14,6 +14,7 @@ pub type Command =
   | trip(robot: Text, stops: List<Stop>, goal: Cell, not_before: Tick)
   | cancel(robot: Text)
   | release(robot: Text)
+  | delay(robot: Text, ticks: DelayTicks)
   | status
 
 // The controller chooses the tag, and finds it again on the reply.
@@ -37,6 +38,7 @@ fn parse_command(words: [Str]) -> Command? {
     ["TRIP", robot, ..] => parse_trip(try parse_name(robot), words[2..])
     ["CANCEL", robot] => :cancel(try parse_name(robot))
     ["RELEASE", robot] => :release(try parse_name(robot))
+    ["DELAY", robot, ticks] => :delay(try parse_name(robot), try parse_delay(ticks))
     ["STATUS"] => :status
     else => none
   }
@@ -75,6 +77,8 @@ fn parse_tick(digits: Str) -> Tick? {
   tick = try digits.parse_digits(10)
   if tick <= max_tick { Tick(tick) } else { none }
 }
+
+fn parse_delay(digits: Str) -> DelayTicks? { DelayTicks.of(try digits.parse_digits(10)) }
 
 pub fn Reply.text(self) -> Text {
   match @answer {

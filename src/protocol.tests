@@ -36,6 +36,14 @@ test "a trip in any other form is rejected" {
   expect parse_call("7 TRIP ann {each(":1", "1:1", "1,0:1:1", "1,0:+1", "1,0 :1")} 2,0") is none
 }
 
+test "a delay is a number from 1 to 10,000, in digits" {
+  expect parse_call("7 DELAY ann {each("1", "001")}")?.command == :delay("ann", 1)
+  expect parse_call("7 DELAY ann 10000")?.command == :delay("ann", 10_000)
+
+  ticks = each("+1", "1.0", "1e3", "1,000", "1_000", "18446744073709551617")
+  expect parse_call("7 DELAY ann {ticks}") is none
+}
+
 test "tags and robots have short, plain names" {
   expect parse_call("{"t".repeat(32)} PARK {"r".repeat(32)} 0,0") is not none
 

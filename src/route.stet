@@ -149,6 +149,25 @@ pub fn Route.delayed(self, now: Tick, ticks: DelayTicks) -> Route {
   path.with_stops(@stops) else panic("a wait cuts no stay short")
 }
 
+// Where the robot is at `tick`, if its trip is delayed by `ticks` at `now`.
+pub spec fn delayed_position(trip: Route, now: Int, ticks: Int, tick: Int) -> Cell {
+  position(trip, if tick <= now { tick } else { max(now, tick - ticks) })
+}
+
+// How many ticks its path then lasts, from departure to arrival.
+pub spec fn delayed_length(trip: Route, now: Int, ticks: Int) -> Int {
+  trip.cells.size - 1 + (if now < trip.depart { 0 } else { ticks })
+}
+
+pub spec fn is_delay_of(delayed: Route, trip: Route, now: Int, ticks: Int) -> Bool {
+  delayed.depart == trip.depart + (if now < trip.depart { ticks } else { 0 })
+    and delayed.cells.size - 1 == delayed_length(trip, now, ticks)
+    and serves_in_order(delayed, trip.stops)
+    and every tick: Int {
+      position(delayed, tick) == delayed_position(trip, now, ticks, tick)
+    }
+}
+
 // ## Conflicts
 
 // The robots aren't in one cell at `tick`, and don't swap cells on their way to the next. One whose
