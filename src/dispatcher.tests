@@ -308,13 +308,45 @@ test "a plan is granted only if it serves each stop in full, at the tick that it
   expect answer_from(plan, stops: "2,1:1") == answer
 }
 
+// ## Delays during searches
+
+test "a robot whose search is open has no trip to delay, and its search goes on" {
+  var dispatcher = crossing()
+  expect dispatcher.call("a TRIP ann 2,1") + dispatcher.call("d DELAY ann 1") == "d ERR no_trip\n"
+  job = dispatcher.start()
+  expect dispatcher.call("d DELAY ann 1") == "d ERR no_trip\n"
+  expect dispatcher.complete(job) == "a TRIP ann 1 0,1 1,1 2,1\n"
+}
+
+test "a delay spoils a plan that was made around the trip as it was" {
+  var dispatcher = crossing()
+  expect dispatcher.call("a TRIP ann 2,1") == ""
+  expect dispatcher.complete(dispatcher.start()) == "a TRIP ann 1 0,1 1,1 2,1\n"
+  expect dispatcher.call("t TICK 2") + dispatcher.call("b TRIP bob 1,2") == "t OK\n"
+  job = dispatcher.start()
+  expect dispatcher.call("d DELAY ann 3") == "d TRIP ann 1 0,1 1,1 1,1 1,1 1,1 2,1\n"
+  expect dispatcher.complete(job) == ""
+  expect dispatcher.complete(dispatcher.start()) == "b TRIP bob 5 1,0 1,1 1,2\n"
+}
+
+test "a search that found no path tries again if a delay has opened one" {
+  var dispatcher = crossing()
+  expect dispatcher.call("b TRIP bob 1,1") == ""
+  expect dispatcher.complete(dispatcher.start()) == "b TRIP bob 1 1,0 1,1\n"
+  expect dispatcher.call("a TRIP ann 2,1") == ""
+  job = dispatcher.start()
+  expect dispatcher.call("d DELAY bob 1") == "d TRIP bob 2 1,0 1,1\n"
+  expect dispatcher.complete(job) == ""
+  expect dispatcher.complete(dispatcher.start()) == "a TRIP ann 1 0,1 1,1 2,1\n"
+}
+
 // ## Random calls, each of whose replies is worked out from what the controller has been told
 
 const drawing = "....\n.#..\n...."
 const open_cells = "0,0 1,0 2,0 3,0 0,1 2,1 3,1 0,2 1,2 2,2 3,2"
 
 // The cells are as the replies spell them. A parked robot has one, and departed at tick 0.
-data Told { depart: Int, cells: List<Text>, stop_ticks: List<Int> = [] }
+data Told { depart: Int, cells: List<Text>, stops: List<Stop> = [], stop_ticks: List<Int> = [] }
 
 fn Told.at(self, tick: Int) -> Str { @cells[(tick - @depart).clamp(0, @cells.size - 1)] }
 fn Told.arrival(self) -> Int { @depart + @cells.size - 1 }
@@ -324,10 +356,11 @@ fn Told.text(self) -> Text {
   "{@depart} {@cells.join(" ")}{stops}{@stop_ticks.map(tick => " {tick}").join("")}"
 }
 
-// Finds the earliest tick for each stop, and expects the trip to last no longer than it has to.
-fn Told.find_stop_ticks(edit self, stops: [Stop]) {
+// Finds the earliest tick for each stop, and returns the tick at which the last stay is over.
+fn Told.find_stop_ticks(edit self) -> Int {
+  @stop_ticks.clear()
   var tick = @depart
-  for stop in stops {
+  for stop in @stops {
     while not every during in tick..tick + stop.stay + 1 { @at(during) == "{stop.cell}" } {
       expect tick < @arrival()
       tick += 1
@@ -337,7 +370,18 @@ fn Told.find_stop_ticks(edit self, stops: [Stop]) {
     tick += stop.stay
   }
 
-  expect tick == @arrival() or (tick < @arrival() and @at(@arrival() - 1) != @at(@arrival()))
+  expect tick <= @arrival()
+  tick
+}
+
+fn Told.delayed(self, now: Int, ticks: Int) -> Told {
+  var later = self
+  for _ in 0..ticks {
+    if now < @depart { later.depart += 1 } else { later.cells.insert(now - @depart, @at(now)) }
+  }
+
+  _ = later.find_stop_ticks()
+  later
 }
 
 // A TRIP call that hasn't been answered.
@@ -376,8 +420,16 @@ fn Controller.refusal(self, words: [Str]) -> Str? {
     ["CANCEL", robot] if not @unanswered.has(robot) => "no_search"
     ["RELEASE", robot] if @now >= @robots[robot].arrival() => "no_trip"
     ["RELEASE", robot] if @now >= @robots[robot].depart => "started"
+    ["DELAY", robot, ticks] => @delay_refusal(robot, number(ticks))
     else => none
   }
+}
+
+fn Controller.delay_refusal(self, robot: Str, ticks: Int) -> Str? {
+  told = @robots[robot]
+  if @unanswered.has(robot) or @now >= told.arrival() { return "no_trip" }
+  if @now >= told.depart and told.arrival() + ticks - told.depart > 10_000 { return "too_long" }
+  if @is_spoiled(robot, told.delayed(@now, ticks)) { "reserved" } else { none }
 }
 
 // Returns the replies that a call should get at once.
@@ -390,6 +442,10 @@ fn Controller.call(edit self, tag: Str, call: Str) -> Text {
     ["REMOVE", robot] => @robots.swap_remove(robot)
     ["TICK", tick] => @now = number(tick)
     ["RELEASE", robot] => @robots[robot] = Told { depart: 0, cells: [@robots[robot].at(@now)] }
+    ["DELAY", robot, ticks] => {
+      @robots[robot] = @robots[robot].delayed(@now, number(ticks))
+      return "{tag} TRIP {robot} {@robots[robot].text()}\n"
+    }
     ["CANCEL", robot] => return @answer(robot, "ERR canceled") + "{tag} OK\n"
     ["TRIP", robot, ..] => {
       [goal, tick] = words.last_items(2) else panic("that isn't a trip")
@@ -416,7 +472,11 @@ fn Controller.finish(edit self, robot: Str, found: Route) -> Text {
   asked = @unanswered[robot]
   expect told.depart >= asked.not_before
   expect told.cells[0] == @robots[robot].at(@now) and told.cells.last() == asked.goal
-  told.find_stop_ticks(asked.stops)
+  told.stops = asked.stops
+
+  // The trip lasts no longer than it has to.
+  (served, arrival) = (told.find_stop_ticks(), told.arrival())
+  expect served == arrival or told.at(arrival - 1) != told.at(arrival)
   @robots[robot] = told
   @answer(robot, "TRIP {robot} {told.text()}")
 }
@@ -425,7 +485,7 @@ fn Controller.is_spoiled(self, robot: Str, plan: Told) -> Bool {
   @robots.any(
     (name, other) => name != robot
       and (@would_collide(plan, other)
-        or @is_due_in(other, plan.cells[0])
+        or (@now < plan.depart and @is_due_in(other, plan.cells[0]))
         or (@now < other.depart and @is_due_in(plan, other.cells[0])))
   )
 }
@@ -466,6 +526,13 @@ fn Controller.expected_status(self) -> Text {
 fn random_stops(edit rng: random.Rng) -> Text {
   count = [0, 0, 0, 0, 0, 0, 1, 1, 2, 3, 8, 9][rng.below(12)]
   List.filled_by(count, _ => "{rng.below(4)},{rng.below(3)}:{rng.below(3)} ").join("")
+}
+
+// A trip that has started is sometimes held for too long.
+fn Controller.random_delay(self, edit rng: random.Rng) -> Text {
+  robot = "r{rng.below(4)}"
+  has_started = @robots.get(robot) is some(told) and @now >= told.depart
+  "DELAY {robot} {if has_started and rng.below(8) == 0 { 10_000 } else { 1 + rng.below(3) }}"
 }
 
 fn random_call(edit rng: random.Rng, now: Int) -> Text {
@@ -540,6 +607,11 @@ test "however plans finish, robots never collide, and each call gets its one ans
   for tag in 0..100 {
     call = random_call(edit rng, controller.now)
     expect dispatcher.call("{tag} {call}") == controller.call("{tag}", call)
+
+    if rng.below(4) == 0 {
+      delay = controller.random_delay(edit rng)
+      expect dispatcher.call("d {delay}") == controller.call("d", delay)
+    }
 
     if controller.next_attempt(edit dispatcher) is some(attempt) { running.push(attempt) }
     if rng.below(4) < running.size {

@@ -397,6 +397,41 @@ test "a delay of 10,000 ticks is granted, and one out of range is a bad line" wi
   })
 }
 
+test "a robot can't be held if another is close behind, unless that's held first" with scenarios {
+  with_server(".....", () => {
+    expect ask("PARK a 1,0") == "OK" and ask("PARK b 0,0") == "OK"
+    expect ask("TRIP a 4,0") == "TRIP a 1 1,0 2,0 3,0 4,0" and ask("TICK 1") == "OK"
+    expect ask("TRIP b 3,0") == "TRIP b 2 0,0 1,0 2,0 3,0" and ask("TICK 2") == "OK"
+    before = ask("STATUS")
+    expect ask("DELAY a 2") == "ERR reserved" and ask("STATUS") == before
+    expect ask("DELAY b 1") == "TRIP b 2 0,0 0,0 1,0 2,0 3,0"
+    expect ask("DELAY a 2") == "TRIP a 1 1,0 2,0 2,0 2,0 3,0 4,0"
+  })
+}
+
+test "when a delay races another robot's search, just one gets the crossing" with scenarios {
+  with_server(crossing, () => {
+    expect ask("PARK a 0,1") == "OK" and ask("PARK b 1,0") == "OK"
+    expect ask("TRIP a 2,1") == "TRIP a 1 0,1 1,1 2,1"
+    replies = simulate(only: [], () => send("b TRIP b 1,2\nd DELAY a 1\n"))
+    expect replies == "b TRIP b 2 1,0 1,1 1,2\nd ERR reserved\n"
+      or replies == "d TRIP a 2 0,1 1,1 2,1\nb TRIP b 1 1,0 1,1 1,2\n"
+  })
+}
+
+test "when a delay races its own robot's search, the last TRIP line stands" with scenarios {
+  with_server("...", () => {
+    expect ask("PARK a 0,0") == "OK"
+    replies = simulate(only: [], () => send("a TRIP a 1,0\nd DELAY a 1\n"))
+    if replies == "d ERR no_trip\na TRIP a 1 0,0 1,0\n" {
+      expect ask("STATUS") == "TRIP a 1 0,0 1,0\nOK 0"
+    } else {
+      expect replies == "a TRIP a 1 0,0 1,0\nd TRIP a 2 0,0 1,0\n"
+      expect ask("STATUS") == "TRIP a 2 0,0 1,0\nOK 0"
+    }
+  })
+}
+
 // ## Searches that take a while
 
 // Each search goes by its robot's name.
