@@ -228,4 +228,23 @@ fn convoy(edit link: Connection, robot_count: Size) {
   }
 
   demand(edit link, "s OK {robot_count - 1}")
+  delay_last_in_convoy(edit link, robot_count - 1)
+}
+
+// Each delay that's granted here is checked against all the other trips, from end to end.
+fn delay_last_in_convoy(edit link: Connection, now: Int) {
+  if ask_in_time(edit link, "DELAY r1 1") != "c ERR too_long" { panic("a trip grew too long") }
+
+  longest = List.filled_by(10_001, along).join(" ")
+  demand_trip(edit link, "TRIP r0 {along(10_000)}", "r0 {now + 1} {longest}")
+  demand_trip(edit link, "DELAY r0 10000", "r0 {now + 10_001} {longest}")
+  call(edit link, "RELEASE r0")
+
+  demand_trip(edit link, "TRIP r0 1,0", "r0 {now + 1} 0,0 1,0")
+  call(edit link, "TICK {now + 1}")
+  demand_trip(edit link, "DELAY r0 9999", "r0 {now + 1} {"0,0 ".repeat(10_000)}1,0")
+}
+
+fn demand_trip(edit link: Connection, command: Str, wanted: Str) {
+  if ask_in_time(edit link, command) != "c TRIP {wanted}" { panic("{command} got a wrong answer") }
 }
