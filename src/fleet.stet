@@ -15,6 +15,7 @@ pub type Fleet {
     every b, b_route in @routes { a == b or stay_apart(a_route, b_route, @now) }
   }
   claim every _, reserved in @routes { can_drive(reserved, @floor) }
+  claim every _, reserved in @routes { serves_in_order(reserved, reserved.stops) }
   // The robots are real, so no change may move one.
   claim every method {
     @floor == old @floor and @now >= old @now and every robot, was in old @routes {
@@ -115,6 +116,7 @@ pub spec fn fits(fleet: Fleet, robot: Str, plan: Route) -> Bool {
 pub fn Fleet.grant(edit self, robot: Str, plan: Route) -> Verdict {
   require not @has_trip(robot), @routes.get(robot)?.goal() == plan.origin()
   require plan.is_drivable(@floor)
+  proved require serves_in_order(plan, plan.stops)
 
   claim (result is :granted) == fits(old self, robot, plan)
   claim if result is :granted { only_reserves(old self, self, robot, plan) }
@@ -202,6 +204,20 @@ pub spec fn only_delays(before: Fleet, after: Fleet, robot: Str, ticks: Int) -> 
 
 // Makes the rest of a trip later, unless that would put the robot in another's way.
 pub fn Fleet.delay(edit self, robot: Str, ticks: DelayTicks) {
+  claim succeeds
+    == ((old self).has_trip(robot)
+      and route.delayed_length((old @routes)[robot], @now, ticks) <= 10_000
+      and not delay_collides(old self, robot, ticks))
+
+  claim if succeeds { only_delays(old self, self, robot, ticks) } else { identical(self, old self) }
+
+  // No robot's past is rewritten, and none is sent another way.
+  claim every name, was in old @routes {
+    @routes.get(name) is some(next)
+      and route.visits(next.cells) == route.visits(was.cells)
+      and every tick: Int { tick > @now or position(next, tick) == position(was, tick) }
+  }
+
   trip = @routes.get(robot) else fail Refusal.unknown_robot
   if not @has_trip(robot) { fail Refusal.no_trip }
   delayed = trip.delayed(@now, ticks)

@@ -68,8 +68,25 @@ pub spec fn position(route: Route, tick: Int) -> Cell {
 
 // The same path, with the earliest tick for each stop. Returns none if it doesn't serve them all.
 pub fn Route.with_stops(self, stops: [Stop]) -> Route? {
+  claim if result is some(timed) {
+    timed.depart == @depart and timed.cells == @cells and serves_in_order(timed, stops)
+  }
+
+  claim every ticks: List<Int> {
+    if can_serve_at(self, stops, ticks) { result is not none }
+  }
+
   var stop_ticks = List<Int>(), since: Int = @depart
-  for stop in stops {
+  for i, stop in stops {
+    invariant stop_ticks.size == i and since == turn_of(self, stops, stop_ticks, i)
+    invariant every done in 0..i {
+      is_first_service(self, stops[done], turn_of(self, stops, stop_ticks, done), stop_ticks[done])
+    }
+
+    invariant every ticks: List<Int> {
+      if can_serve_at(self, stops, ticks) { since <= turn_of(self, stops, ticks, i) }
+    }
+
     tick = try @first_service(stop, since)
     stop_ticks.push(tick)
     since = tick + stop.stay
@@ -115,9 +132,20 @@ fn Route.first_service(self, stop: Stop, since: Int) -> Int? {
 // before it is over.
 pub spec fn serves_in_order(route: Route, stops: [Stop]) -> Bool {
   route.stops == stops and route.stop_ticks.size == stops.size and every i, stop in stops {
-    since = if i == 0 { route.depart } else { route.stop_ticks[i - 1] + stops[i - 1].stay }
-    is_first_service(route, stop, since, route.stop_ticks[i])
+    is_first_service(route, stop, turn_of(route, stops, route.stop_ticks, i), route.stop_ticks[i])
   }
+}
+
+// The path serves the stops in order at these ticks, which needn't be the earliest.
+spec fn can_serve_at(route: Route, stops: [Stop], ticks: [Int]) -> Bool {
+  ticks.size == stops.size and every i, stop in stops {
+    ticks[i] >= turn_of(route, stops, ticks, i) and is_served_at(route, stop, ticks[i])
+  }
+}
+
+// The tick from which stop i may be served, if those before it are served at `ticks`.
+spec fn turn_of(route: Route, stops: [Stop], ticks: [Int], i: Int) -> Int {
+  if i == 0 { route.depart } else { ticks[i - 1] + stops[i - 1].stay }
 }
 
 spec fn is_first_service(route: Route, stop: Stop, since: Int, tick: Int) -> Bool {
@@ -137,16 +165,58 @@ spec fn is_served_at(route: Route, stop: Stop, tick: Int) -> Bool {
 // The same trip, with all that comes after `now` made later by `ticks`.
 pub fn Route.delayed(self, now: Tick, ticks: DelayTicks) -> Route {
   require now < @arrival()
+  proved require serves_in_order(self, @stops)
 
-  path = if @has_started(now) {
-    driven = now - @depart
-    Route(@depart, @cells[..driven] + List.filled(ticks, @cells[driven]) + @cells[driven..])
-  } else {
-    Route { depart: @depart + ticks, cells: @cells }
-  }
+  claim is_delay_of(result, self, now, ticks)
+  claim visits(result.cells) == visits(@cells)
+  claim never panics except [Route.delayed_path]  // So the stops can always be served.
+
+  path = @delayed_path(now, ticks)
+  spec shifted = @stop_ticks.map(tick => if tick <= now { tick } else { tick + ticks })
+  prove can_serve_at(path, @stops, shifted)
 
   // The wait may let a stop be served sooner, so its tick can't just be shifted.
   path.with_stops(@stops) else panic("a wait cuts no stay short")
+}
+
+fn Route.delayed_path(self, now: Tick, ticks: DelayTicks) -> Route {
+  require now < @arrival()
+
+  claim every tick: Int {
+    position(result, tick) == delayed_position(self, now, ticks, tick)
+  }
+
+  claim visits(result.cells) == visits(@cells)
+
+  if not @has_started(now) { return Route { depart: @depart + ticks, cells: @cells } }
+  driven = now - @depart
+  cells = @cells[..driven] + List.filled(ticks, @cells[driven]) + @cells[driven..]
+  proof waiting_visits_nothing(@cells, cells, driven, ticks)
+  Route(@depart, cells)
+}
+
+// The cells that a path visits, in order, without its waits.
+pub spec fn visits(cells: [Cell]) -> [Cell] {
+  if cells.size <= 1 { return cells }
+  if cells[0] == cells[1] { visits(cells[1..]) } else { [cells[0]] + visits(cells[1..]) }
+}
+
+// `longer` is the same path, with a wait of `ticks` in `cells[at]`.
+proof fn waiting_visits_nothing(cells: [Cell], longer: [Cell], at: Int, ticks: Int) {
+  require 0 <= at < cells.size, ticks >= 0, longer.size == cells.size + ticks
+  require every i, cell in longer {
+    cell == cells[if i <= at { i } else { max(at, i - ticks) }]
+  }
+
+  claim visits(longer) == visits(cells)
+
+  if at > 0 {
+    waiting_visits_nothing(cells[1..], longer[1..], at - 1, ticks)
+  } else if ticks > 0 {
+    waiting_visits_nothing(cells, longer[1..], 0, ticks - 1)
+  } else {
+    prove longer == cells
+  }
 }
 
 // Where the robot is at `tick`, if its trip is delayed by `ticks` at `now`.
