@@ -214,8 +214,6 @@ proof fn waiting_visits_nothing(cells: [Cell], longer: [Cell], at: Int, ticks: I
     waiting_visits_nothing(cells[1..], longer[1..], at - 1, ticks)
   } else if ticks > 0 {
     waiting_visits_nothing(cells, longer[1..], 0, ticks - 1)
-  } else {
-    prove longer == cells
   }
 }
 
