@@ -34,16 +34,17 @@ A call is one line, which begins with a tag of the controller's choice. Its repl
 | `TRIP robot [stop…] x,y [tick]` | Reserves the path that serves the stops and ends at `x,y` soonest, departing no earlier than `tick` | `TRIP robot depart cell…`, and then `STOPS tick…` if it has stops | `unknown_robot` `busy` `too_many_stops` `not_floor` `no_path` `canceled` `search_failed` |
 | `CANCEL robot` | Ends the robot's search, whose call gets `ERR canceled` | `OK` | `unknown_robot` `no_search` |
 | `RELEASE robot` | Gives back a trip that hasn't started | `OK` | `unknown_robot` `no_trip` `started` |
+| `DELAY robot n` | Makes the rest of the robot's trip n ticks later | The trip's new `TRIP` line | `unknown_robot` `no_trip` `too_long` `reserved` |
 | `TICK n` | Moves time on to tick n. It begins at 0 | `OK` | `past_tick` |
 | `STATUS` | Lists the robots by name | `PARKED robot x,y` or its trip's `TRIP` line for each, and then `OK tick` | |
 
 - **A path** has a cell for each tick from `depart` on, so a repeated cell is a wait. The robot then stays in the last cell. A trip has *started* once time reaches `depart`, and until then no other robot may plan through its first cell.
 - **Let robots act on a tick only after its `TICK` is answered.** Every trip that departs at that tick is sent before that reply.
 - **A robot has one search or one trip at a time,** and is otherwise `busy`. If `CANCEL` gets `no_search` because the trip was just granted, `RELEASE` it.
-- **There's one connection at a time.** When it ends, or the controller closes just its sending side, its searches are canceled and its trips stay. After reconnecting, ask for `STATUS` before the next `TICK`, since a trip may have been granted whose reply was lost.
+- **There's one connection at a time.** When it ends, or the controller closes just its sending side, its searches are canceled and its trips stay. After reconnecting, ask for `STATUS` before the next `TICK`, since a trip or a delay may have been granted whose reply was lost.
 - **The server hangs up** with `* BYE` and a reason: `full` to a second controller, `idle` after a minute without a call (repeating the current `TICK` will do), `bad_line`, or `shutdown`. Make the first call within five seconds, or the next client to connect takes the place, and this one gets `full`.
 
-The limits are a floor of 512 by 512, 256 robots, eight stops and 10,000 ticks for a trip, stays included, and 10^15 for a tick or a stay. A tag or a robot's name has up to 32 ASCII letters, digits, `-` and `_`, and a line up to 256 bytes.
+The limits are a floor of 512 by 512, 256 robots, eight stops and 10,000 ticks for a trip, stays included, 1 to 10,000 ticks for a delay, and 10^15 for a tick or a stay. A tag or a robot's name has up to 32 ASCII letters, digits, `-` and `_`, and a line up to 256 bytes.
 
 ### Stops
 A trip's goal is the robot's for good, but a stop is reserved only while the path is in it. So to share a packing station, make it a stop on the way to somewhere else. Here Ann and Bob each need three ticks at the station at 4,2. Ann has it from tick 3 to 6, and Bob from 7 to 10:
@@ -60,6 +61,25 @@ A trip's goal is the robot's for good, but a stop is reserved only while the pat
 - **A stop** is `x,y:n`, where the stay n may be 0. It's served at tick t if the robot is in that cell at every tick from t to t+n. It may be the robot's own cell, the goal or another stop's cell.
 - **Stops are served in order,** each no earlier than the last one's t+n. `STOPS` gives the earliest tick at which the path serves each, so start the station's work then. The path may also cross a stop at other times.
 - **It's one trip,** which is granted, canceled or given back whole. Every stay is part of the path, and the robot is `busy` until the path ends.
+
+### Delays
+`DELAY` holds a robot for a few ticks, and then has it carry on. To go on from the example above, at tick 5 Ann's packer needs two more. Bob is due at the station right after her, so he has to be delayed first:
+
+    > 5 TICK 5
+    < 5 OK
+    > 6 DELAY ann 2
+    < 6 ERR reserved
+    > 7 DELAY bob 2
+    < 7 TRIP bob 8 4,1 4,2 4,2 4,2 4,2 4,3 STOPS 9
+    > 8 DELAY ann 2
+    < 8 TRIP ann 1 2,2 3,2 4,2 4,2 4,2 4,2 4,2 4,2 5,2 6,2 STOPS 3
+
+- **A trip that hasn't started** keeps its cells and departs n ticks later. It can be given back until then.
+- **A trip that has started** keeps its departure, and its robot waits n more ticks in the cell that it's in at the present tick, whether or not that's a stop. Send the call before you let the robot leave that cell.
+- **The new line** has the whole path, including the part already driven, and `STATUS` gives it from then on. The robot is `busy` until that path ends, and may be delayed again.
+- **`STOPS`** gives the earliest ticks for the new path. If the robot is held in a stop's cell that it was only to cross, that stop's tick may become earlier, or one that has passed.
+- **`ERR reserved`** means that the new path would run into another robot, where it waits or further on. There's no search, and no other trip is moved, so **the robot has to keep to its old path.** To make room, delay or give back the other trips first. A delay of another length may also fit.
+- **`no_trip`** is also the answer if the robot has arrived or its search is still open, and **`too_long`** if the path would last more than 10,000 ticks from departure to arrival.
 
 ## What's proved
 **Reservations**
@@ -85,27 +105,33 @@ A trip's goal is the robot's for good, but a stop is reserved only while the pat
 - From each of those ticks to the end of that stay, the reservations have that robot at the stop, and no other. By then the trip can't be given back, and until the stay is over the robot is `busy`.
 - A search reserves either its whole path or nothing, and giving a trip back frees all of it but the cell that the robot is in.
 
+**Delays**
+- A delay is carried out exactly when its robot has a trip that isn't over, the new path lasts at most 10,000 ticks, and that path runs into no other robot's, nor into the cell of one whose trip hasn't started. The path in the answer is the one that's reserved.
+- It doesn't change where any robot is or has been, or any other robot's trip. Its own robot stays n more ticks where it is, and all that follows is n ticks later. The departure moves only if the trip hadn't started.
+- The delayed trip visits the same cells in the same order. It serves the same stops, in order and for their full stays, and the ticks in the answer are the earliest at which it does so. Those replace the ticks that were given before.
+
 ### Where the proofs stop
 They run from a call that has been parsed to a reply that's queued, and are about steps that don't panic. If a step panics, its changes are dropped, and its search gets `search_failed` or its connection is closed. They don't show that a search ever ends. They share four small definitions with the code, which are only tested: which cells are open, when a trip is over, the path of a parked robot, and whether an attempt's search is still open.
 
 ### Checked on every grant
 The planner isn't proved, so each plan is checked as the server runs. Its robot has to be parked, and the path has to begin where that robot stands, serve the call's stops at the ticks that it gives, end at the call's goal, depart no earlier than the call's tick, stay on open floor and never jump. A plan that fails gets `search_failed`. A plan that can't be granted is also checked against the reservations that its attempt began with, and gets `search_failed` if it didn't fit those either.
 
-It's proved that these checks can't be got around: every path in an answer is such a path, every reserved path can be driven, and no change to the reservations moves a robot at the present tick or alters a trip that's under way.
+It's proved that these checks can't be got around: every path in a search's answer is such a path, every reserved path can be driven and serves its stops, no change to the reservations moves a robot at the present tick, and only a delay alters a trip that's under way.
 
 ### Only tested
 - The planner finds the path through the stops to the goal that ends soonest, if there is one within 10,000 ticks. It's compared with a plain search that tries every move at every tick, and so is each `no_path`, as it's answered.
 - Every search is answered in the end, whatever order plans finish in. Each reply to a run of random calls is compared with a plain model's.
 - Of several reasons to refuse a call, it's given the first in the table.
+- A robot whose search is open has no trip, so delaying it gets `no_trip`.
 - The floor and each line are read correctly, and each reply is written correctly and sent in order.
 - A connection that's closed, half closed, idle or sends a bad line has its searches canceled, and keeps its trips.
 - Eight searches run at once, the oldest goes next, and one that's canceled or fails gives up its place. These tests hold a search back or break it before it reaches its helper thread. Stopping that thread is left to Stet's library.
-- The built server routes 256 robots at once across the largest floor, takes one around it with eight stops, and has 36 share six stations (test/run.stet). It holds 255 trips of the greatest length (slow/full_convoy.stet).
+- The built server routes 256 robots at once across the largest floor, takes one around it with eight stops, and has 36 share six stations (test/run.stet). It holds 255 trips of the greatest length, and checks the longest delays against them (slow/full_convoy.stet).
 
 ## How it's built
 | In src/ | |
 |-|-|
-| floor, route | The grid, timed paths, when one serves its stops, and when two conflict |
+| floor, route | The grid, timed paths, when one serves its stops, how it's delayed, and when two conflict |
 | fleet | The reservations, and the only code that changes them |
 | timetable, planner | The search, which works on a copy of the fleet |
 | dispatcher | Carries out calls, and decides what becomes of each finished plan |

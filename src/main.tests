@@ -253,11 +253,15 @@ test "two robots use a station one after another" with scenarios {
   })
 }
 
-test "README.md's robots share their station as it shows" with scenarios {
+test "README.md's robots share their station, and are delayed, as it shows" with scenarios {
   with_server("..........\n.###..###.\n".repeat(2) + "..........", () => {
     expect ask("PARK ann 2,2") == "OK" and ask("PARK bob 4,1") == "OK"
     expect ask("TRIP ann 4,2:3 6,2") == "TRIP ann 1 2,2 3,2 4,2 4,2 4,2 4,2 5,2 6,2 STOPS 3"
     expect ask("TRIP bob 4,2:3 4,3") == "TRIP bob 6 4,1 4,2 4,2 4,2 4,2 4,3 STOPS 7"
+
+    expect ask("TICK 5") == "OK" and ask("DELAY ann 2") == "ERR reserved"
+    expect ask("DELAY bob 2") == "TRIP bob 8 4,1 4,2 4,2 4,2 4,2 4,3 STOPS 9"
+    expect ask("DELAY ann 2") == "TRIP ann 1 2,2 3,2 4,2 4,2 4,2 4,2 4,2 4,2 5,2 6,2 STOPS 3"
   })
 }
 
