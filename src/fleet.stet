@@ -15,7 +15,7 @@ pub type Fleet {
     every b, b_route in @routes { a == b or stay_apart(a_route, b_route, @now) }
   }
   claim every _, reserved in @routes { can_drive(reserved, @floor) }
-  claim every _, reserved in @routes { serves_in_order(reserved, reserved.stops) }
+  claim every _, reserved in @routes { serves_in_order(reserved, reserved.stops()) }
   // The robots are real, so no change may move one.
   claim every method {
     @floor == old @floor and @now >= old @now and every robot, was in old @routes {
@@ -116,7 +116,7 @@ pub spec fn fits(fleet: Fleet, robot: Str, plan: Route) -> Bool {
 pub fn Fleet.grant(edit self, robot: Str, plan: Route) -> Verdict {
   require not @has_trip(robot), @routes.get(robot)?.goal() == plan.origin()
   require plan.is_drivable(@floor)
-  proved require serves_in_order(plan, plan.stops)
+  proved require serves_in_order(plan, plan.stops())
 
   claim (result is :granted) == fits(old self, robot, plan)
   claim if result is :granted { only_reserves(old self, self, robot, plan) }
@@ -247,7 +247,7 @@ pub proof fn robot_keeps_its_cell(fleet: Fleet, robot: Text, other: Text, tick: 
 // is. By then the trip can't be given back, and until then the robot can't be sent elsewhere.
 pub proof fn station_has_its_robot(fleet: Fleet, robot: Text, stops: [Stop], i: Int, tick: Int) {
   require fleet.routes.has(robot), serves_in_order(fleet.routes[robot], stops), 0 <= i < stops.size
-  require tick >= fleet.now, 0 <= tick - fleet.routes[robot].stop_ticks[i] <= stops[i].stay
+  require tick >= fleet.now, 0 <= tick - fleet.routes[robot].services[i].tick <= stops[i].stay
 
   claim every name, reserved in fleet.routes {
     (position(reserved, tick) == stops[i].cell) == (name == robot)

@@ -43,7 +43,8 @@ test "a trip has to arrive within 10,000 ticks" {
 // Ann's plan, from tick 1 on, as its departure, its cells and its stops' ticks.
 fn errand(fleet: Fleet, stops: Str, goal: Str) -> Text? {
   found = try plan(fleet, "ann", stops_at(stops), cell_at(goal), 1)
-  "{found.depart} {found.cells.map(cell => "{cell}").join(" ")} {found.stop_ticks}"
+  stop_ticks = found.services.map(service => service.tick)
+  "{found.depart} {found.cells.map(cell => "{cell}").join(" ")} {stop_ticks}"
 }
 
 test "a robot goes past a stop whose turn hasn't come" {

@@ -93,8 +93,8 @@ fn trip_line(tag: Str, robot: Str, trip: Route) -> Text {
   var line = "{tag} TRIP {robot} {trip.depart}"
   for cell in trip.cells { line.add(" {cell}") }
 
-  if not trip.stop_ticks.is_empty() { line.add(" STOPS") }
-  for tick in trip.stop_ticks { line.add(" {tick}") }
+  if not trip.services.is_empty() { line.add(" STOPS") }
+  for service in trip.services { line.add(" {service.tick}") }
 
   line + "\n"
 }

@@ -11,13 +11,15 @@ pub type DelayTicks = Int where 1 <= it <= 10_000
 // A cell to visit on the way. If it's served at tick t, the robot is there from t to `t + stay`.
 pub data Stop { cell: Cell, stay: Tick }
 
+// A stop, and the tick at which a route serves it.
+pub data Service { stop: Stop, tick: Int }
+
 // A robot is in `cells[i]` at tick `depart + i`. It's in the first cell until then, and stays in
 // the last one forever. So a parked robot has a route too, of just one cell.
 pub type Route {
   pub readonly depart: Tick,
   pub readonly cells: Frozen<List<Cell>>,
-  pub readonly stops: List<Stop> = [],
-  pub readonly stop_ticks: List<Int> = [],  // when each of those is served
+  pub readonly services: List<Service> = [],  // one for each of its trip's stops
 } where cells.size >= 1
 
 pub fn Route.new(depart: Tick, take cells: List<Cell>) -> Route {
@@ -66,43 +68,43 @@ pub spec fn position(route: Route, tick: Int) -> Cell {
 
 // ## Stops
 
+pub fn Route.stops(self) -> List<Stop> { @services.map(service => service.stop) }
+
 // The same path, with the earliest tick for each stop. Returns none if it doesn't serve them all.
 pub fn Route.with_stops(self, stops: [Stop]) -> Route? {
   claim if result is some(timed) {
     timed.depart == @depart and timed.cells == @cells and serves_in_order(timed, stops)
   }
 
-  claim every ticks: List<Int> {
-    if can_serve_at(self, stops, ticks) { result is not none }
+  claim every other: List<Service> {
+    if can_serve(self, stops, other) { result is not none }
   }
 
-  var stop_ticks = List<Int>(), since: Int = @depart
+  var services = List<Service>(), since: Int = @depart
   for i, stop in stops {
-    invariant stop_ticks.size == i and since == turn_of(self, stops, stop_ticks, i)
-    invariant every done in 0..i {
-      is_first_service(self, stops[done], turn_of(self, stops, stop_ticks, done), stop_ticks[done])
-    }
+    invariant are_first_services(self, stops[..i], services) and since == turn_of(self, services, i)
 
-    invariant every ticks: List<Int> {
-      if can_serve_at(self, stops, ticks) { since <= turn_of(self, stops, ticks, i) }
+    invariant every other: List<Service> {
+      if can_serve(self, stops, other) { since <= turn_of(self, other, i) }
     }
 
     tick = try @first_service(stop, since)
-    stop_ticks.push(tick)
+    services.push(Service { stop, tick })
     since = tick + stop.stay
   }
 
-  Route { ..self, stops, stop_ticks }
+  Route { ..self, services }
 }
 
 pub fn Route.serves(self, stops: [Stop]) -> Bool {
   claim result == serves_in_order(self, stops)
 
-  if @stops != stops or @stop_ticks.size != stops.size { return false }
+  if @services.size != stops.size { return false }
   var since: Int = @depart
   for i, stop in stops {
-    if @first_service(stop, since) != @stop_ticks[i] { return false }
-    since = @stop_ticks[i] + stop.stay
+    service = @services[i]
+    if service.stop != stop or @first_service(stop, since) != service.tick { return false }
+    since = service.tick + stop.stay
   }
 
   true
@@ -131,21 +133,28 @@ fn Route.first_service(self, stop: Stop, since: Int) -> Int? {
 // These are the route's stops, and each has a tick, which is the first that serves it once the stop
 // before it is over.
 pub spec fn serves_in_order(route: Route, stops: [Stop]) -> Bool {
-  route.stops == stops and route.stop_ticks.size == stops.size and every i, stop in stops {
-    is_first_service(route, stop, turn_of(route, stops, route.stop_ticks, i), route.stop_ticks[i])
+  are_first_services(route, stops, route.services)
+}
+
+spec fn are_first_services(route: Route, stops: [Stop], services: [Service]) -> Bool {
+  services.size == stops.size and every i, service in services {
+    service.stop == stops[i]
+      and is_first_service(route, service.stop, turn_of(route, services, i), service.tick)
   }
 }
 
 // The path serves the stops in order at these ticks, which needn't be the earliest.
-spec fn can_serve_at(route: Route, stops: [Stop], ticks: [Int]) -> Bool {
-  ticks.size == stops.size and every i, stop in stops {
-    ticks[i] >= turn_of(route, stops, ticks, i) and is_served_at(route, stop, ticks[i])
+spec fn can_serve(route: Route, stops: [Stop], services: [Service]) -> Bool {
+  services.size == stops.size and every i, service in services {
+    service.stop == stops[i]
+      and service.tick >= turn_of(route, services, i)
+      and is_served_at(route, service.stop, service.tick)
   }
 }
 
-// The tick from which stop i may be served, if those before it are served at `ticks`.
-spec fn turn_of(route: Route, stops: [Stop], ticks: [Int], i: Int) -> Int {
-  if i == 0 { route.depart } else { ticks[i - 1] + stops[i - 1].stay }
+// The tick from which stop i may be served.
+spec fn turn_of(route: Route, services: [Service], i: Int) -> Int {
+  if i == 0 { route.depart } else { services[i - 1].tick + services[i - 1].stop.stay }
 }
 
 spec fn is_first_service(route: Route, stop: Stop, since: Int, tick: Int) -> Bool {
@@ -165,18 +174,23 @@ spec fn is_served_at(route: Route, stop: Stop, tick: Int) -> Bool {
 // The same trip, with all that comes after `now` made later by `ticks`.
 pub fn Route.delayed(self, now: Tick, ticks: DelayTicks) -> Route {
   require now < @arrival()
-  proved require serves_in_order(self, @stops)
+  proved require serves_in_order(self, @stops())
 
   claim is_delay_of(result, self, now, ticks)
   claim visits(result.cells) == visits(@cells)
   claim never panics except [Route.delayed_path]  // So the stops can always be served.
 
   path = @delayed_path(now, ticks)
-  spec shifted = @stop_ticks.map(tick => if tick <= now { tick } else { tick + ticks })
-  prove can_serve_at(path, @stops, shifted)
+  spec shifted = @services.map(was => if was.tick <= now {
+    was
+  } else {
+    Service { ..was, tick: was.tick + ticks }
+  })
+
+  prove can_serve(path, @stops(), shifted)
 
   // The wait may let a stop be served sooner, so its tick can't just be shifted.
-  path.with_stops(@stops) else panic("a wait cuts no stay short")
+  path.with_stops(@stops()) else panic("a wait cuts no stay short")
 }
 
 fn Route.delayed_path(self, now: Tick, ticks: DelayTicks) -> Route {
@@ -230,7 +244,7 @@ pub spec fn delayed_length(trip: Route, now: Int, ticks: Int) -> Int {
 pub spec fn is_delay_of(delayed: Route, trip: Route, now: Int, ticks: Int) -> Bool {
   delayed.depart == trip.depart + (if now < trip.depart { ticks } else { 0 })
     and delayed.cells.size - 1 == delayed_length(trip, now, ticks)
-    and serves_in_order(delayed, trip.stops)
+    and serves_in_order(delayed, trip.stops())
     and every tick: Int {
       position(delayed, tick) == delayed_position(trip, now, ticks, tick)
     }

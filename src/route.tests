@@ -1,5 +1,7 @@
 import ./helpers { cell_at, stops_at, trip }
 
+fn Route.stop_ticks(self) -> List<Int> { @services.map(service => service.tick) }
+
 test "a robot stands in its first cell before a trip, and in its last one afterward" {
   route = trip(2, "0,0 1,0 1,0 2,0")
   expect List.filled_by(8, tick => route.at(tick).x) == [0, 0, 0, 1, 1, 2, 2, 2]
@@ -53,7 +55,7 @@ test "each stop is served at the earliest tick that's in turn, and leaves time f
     ("0,0:0 0,0:0 2,0:0 0,0:0", [5, 5, 7, 11]),
   )
   route = there_and_back().with_stops(stops_at(stops)) else panic("the stops are served")
-  expect route.stop_ticks == ticks and route.serves(stops_at(stops))
+  expect route.stop_ticks() == ticks and route.serves(stops_at(stops))
 }
 
 test "a stop isn't served out of turn, too briefly, or by standing still outside the trip" {
@@ -64,7 +66,8 @@ test "a stop isn't served out of turn, too briefly, or by standing still outside
 test "a route doesn't serve its stops at ticks that are wrong, late, missing or extra" {
   stop_ticks: List<Int> = each([6], [7], [9], [], [8, 8])
   stops = stops_at("1,0:1")
-  expect not Route { ..there_and_back(), stops, stop_ticks }.serves(stops)
+  services = stop_ticks.map(tick => Service { stop: stops[0], tick })
+  expect not Route { ..there_and_back(), services }.serves(stops)
 }
 
 fn there_and_back_for(stops: Str) -> Route {
@@ -88,12 +91,12 @@ test "a delay puts off the departure, or once that has come, holds the robot whe
 test "a delay moves the stops that are still to come, and not those that have begun" {
   (now, ticks): (Tick, List<Int>) =
     each((4, [10, 11, 14]), (6, [10, 11, 14]), (7, [7, 11, 14]), (8, [7, 8, 14]), (10, [7, 8, 14]))
-  expect there_and_back_for("2,0:0 1,0:2 0,0:0").delayed(now, 3).stop_ticks == ticks
+  expect there_and_back_for("2,0:0 1,0:2 0,0:0").delayed(now, 3).stop_ticks() == ticks
 }
 
 test "a wait in a cell that the robot was only to cross serves its stop, if it's long enough" {
   route = there_and_back_for("1,0:2")
-  expect route.stop_ticks == [8]
-  expect route.delayed(6, 1).stop_ticks == [9] and route.delayed(6, 2).stop_ticks == [6]
-  expect route.delayed(6, 1).delayed(7, 1).stop_ticks == [6]
+  expect route.stop_ticks() == [8]
+  expect route.delayed(6, 1).stop_ticks() == [9] and route.delayed(6, 2).stop_ticks() == [6]
+  expect route.delayed(6, 1).delayed(7, 1).stop_ticks() == [6]
 }
