@@ -85,33 +85,37 @@ A trip's goal is the robot's for good, but a stop is reserved only while the pat
 **Reservations**
 - The reserved paths never put two robots in one cell, or swap two across an edge, at the present tick or any later one. That includes parked robots, and those that have arrived.
 - While a robot is parked or its trip hasn't started, no other is due in its cell. A trip can be given back exactly when it hasn't started, and its robot then keeps the cell that it's in.
-- A robot is parked exactly when its name is new, the fleet isn't full, and its cell is open floor that no robot is in or due in.
+- `PARK` succeeds exactly when the name is new, the fleet isn't full, and the cell is open floor that no robot is in or due in.
 
 **Calls**
 - A call is refused at once exactly when one of the table's reasons is true of it, leaving aside `no_path`, `canceled` and `search_failed`, which a search comes to later. The reason that's given is a true one, and a refused call changes no reservation and no search.
-- Any other call is carried out, and leaves other robots' reservations and searches alone. `STATUS` is answered with the reservations as they stand.
+- Any other call is carried out, and changes no other robot's reservation. It ends no other robot's search, though it may make one start over. `STATUS` is answered with the reservations as they stand.
 - Each call gets one queued reply with its tag, or else one open search, which ends by queuing that reply. No reply is repeated, and none is dropped except by hanging up.
 - Opening or canceling a search changes no reservation, and nor does hanging up, which ends every search. A search that has ended never reopens, and a plan that comes in for it changes nothing.
 
 **Plans**
+
+A search makes one or more *attempts*, each on a copy of the reservations. An attempt's result can go *stale* if those change, or time moves on, while it runs.
 - A finished plan that passes the checks below is granted exactly when its search is open, it departs in the future, and it conflicts with no reservation as they stand then. Granting it changes no other robot's path.
 - A search that reserves a path queues that path as its call's answer, and never queues one that it didn't reserve.
-- `no_path` is given only for an attempt that found nothing, and only if every trip that could be granted for the call then was open to that attempt too. It is given if nothing has changed and the attempt skipped no tick. That the planner overlooks no trip is only tested.
-- A result that has gone stale leaves its search unanswered, and in line for another attempt at the same stops and goal. If searches are waiting and none is running, asking for the next attempt gives one.
+- `no_path` is given only if an attempt found nothing, that attempt covered the soonest departure that's still possible, and no way has been cleared for the trip since it began. If nothing has changed since such an attempt began, that is the answer. That the planner overlooks no trip is only tested. It looks 10,000 ticks past its attempt's earliest departure, so if time moved on meanwhile, asking again may find a trip.
+- A stale result leaves its search unanswered, and in line for another attempt at the same stops and goal. If searches are waiting and none is running, one of them can start. That may be the same one every time.
 - Starting an attempt changes no reservation and no reply, and ending one changes no other robot's search.
 
 **Stops**
 - A path that's granted serves every stop of its call, in order and for its full stay, and doesn't end before the last stay does. The ticks in its answer are the earliest at which it does so. This is checked on every grant, as below.
-- From each of those ticks to the end of that stay, the reservations have that robot at the stop, and no other. By then the trip can't be given back, and until the stay is over the robot is `busy`.
+- From each of those ticks to the end of that stay, the reservations have that robot at the stop, and no other. By then the trip can't be given back, and until the stay is over the robot is `busy`. After a delay, this holds for the new ticks.
 - A search reserves either its whole path or nothing, and giving a trip back frees all of it but the cell that the robot is in.
 
 **Delays**
 - A delay is carried out exactly when its robot has a trip that isn't over, the new path lasts at most 10,000 ticks, and that path runs into no other robot's, nor into the cell of one whose trip hasn't started. The path in the answer is the one that's reserved.
 - It doesn't change where any robot is or has been, or any other robot's trip. Its own robot stays n more ticks where it is, and all that follows is n ticks later. The departure moves only if the trip hadn't started.
-- The delayed trip visits the same cells in the same order. It serves the same stops, in order and for their full stays, and the ticks in the answer are the earliest at which it does so. Those replace the ticks that were given before.
+- The delayed trip visits the same cells in the same order. It serves the same stops, in order and for their full stays, and the ticks in the answer are the earliest at which it does so. Those replace the ticks that were given before, and may be earlier, or already past.
 
 ### Where the proofs stop
-They run from a call that has been parsed to a reply that's queued, and are about steps that don't panic. If a step panics, its changes are dropped, and its search gets `search_failed` or its connection is closed. They don't show that a search ever ends. They share four small definitions with the code, which are only tested: which cells are open, when a trip is over, the path of a parked robot, and whether an attempt's search is still open.
+They run from a call that has been parsed to a reply that's queued, and are about steps that don't panic. If a step panics, its changes are dropped, and its search gets `search_failed` or its connection is closed. They share four small definitions with the code, which are only tested: which cells are open, when a trip is over, the path of a parked robot, and whether an attempt's search is still open.
+
+**They don't show that a `TRIP` is ever answered.** A search can start over for as long as other robots are delayed, or set off, faster than it can finish. Once other robots have made it start over three times, all later searches wait until it's answered or canceled. REVIEWS.md has a case.
 
 ### Checked on every grant
 The planner isn't proved, so each plan is checked as the server runs. Its robot has to be parked, and the path has to begin where that robot stands, serve the call's stops at the ticks that it gives, end at the call's goal, depart no earlier than the call's tick, stay on open floor and never jump. A plan that fails gets `search_failed`. A plan that can't be granted is also checked against the reservations that its attempt began with, and gets `search_failed` if it didn't fit those either.
@@ -120,7 +124,7 @@ It's proved that these checks can't be got around: every path in a search's answ
 
 ### Only tested
 - The planner finds the path through the stops to the goal that ends soonest, if there is one within 10,000 ticks. It's compared with a plain search that tries every move at every tick, and so is each `no_path`, as it's answered.
-- Every search is answered in the end, whatever order plans finish in. Each reply to a run of random calls is compared with a plain model's.
+- Once the calls stop, every search is answered, whatever order plans finish in. Each reply to a run of random calls is compared with a plain model's.
 - Of several reasons to refuse a call, it's given the first in the table.
 - A robot whose search is open has no trip, so delaying it gets `no_trip`.
 - The floor and each line are read correctly, and each reply is written correctly and sent in order.
