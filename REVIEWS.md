@@ -33,3 +33,39 @@ All of it was against the built server, and nothing else was wrong.
 - 247 trips of 9,900 ticks. Ten `STATUS` calls sent together took 1.2 s, a delay of every trip took 13 s in all, and nine searches at once took 1.2 s. Memory peaked at 1.9 GB.
 - Tags and names that look like HTTP methods or replies, signed and huge numbers, bad UTF-8, CRLF, the longest line, a line in two parts or cut short, and a delay past the last tick.
 - A second client, a silent one, 900 quick reconnections, the idle limit, and a shutdown during a search.
+
+## 2027-01-07, at cac1543
+This review looked where the last one didn't: at a full fleet in real time, long runs, restarts and the floor file. It found one bug, of speed. The code hasn't changed since the last review, so that one's bug is still open. Tags are left out below, and times are for four cores.
+
+### Bug: on a busy floor, trips take minutes to be answered while the ticks go by
+**Input.** The floor is 512 by 512, and all open. Wait for each reply in steps 1 and 2.
+
+1. For i from 0 to 199, send `PARK ri i,i`. Then for each, with j = 511 - i, send `TRIP ri j,i:5 j,j:5 i,j:5 i,i:5 j,i:5 j,j:5 i,j:5 i,i:5 i,i`. Send `TICK 100`, so that all 200 are under way, each on a ring of its own.
+2. For k from 0 to 23, with y = 210 + 4k, send `PARK ak 250,y`, `PARK bk 260,y` and `TRIP bk 262,y 3000`. Send `PARK z 300,300`.
+3. Without waiting, send `TRIP ak 254,y:5 250,w:5 254,y:5 250,w:5 254,y:5 250,w:5 254,y:5 250,w:5 261,y` for each k, with w = y + 2. That's an errand of about 100 ticks, whose goal bk is due to cross at tick 3001. Then send `TRIP z 301,300`.
+4. Send the next `TICK` every 100 ms.
+
+**Right answer.** All 25 get their trips within seconds. None of these errands goes near the rings, z's is one move, and no robot sets off or is delayed while they're open. Each errand arrives at 3002 whether it departs at 101 or 1900, so the passing ticks take nothing from it. The ticket on stops allowed 10 s for a trip twice around this floor.
+
+**What it did.** Nothing was answered for 48 s, z waited 160 s for its one move, and the last answer came after 180 s. The server used 12 minutes of processor time. Every call got a trip in the end, and each errand arrived at 3002. With time standing still, z waited 30 s, and the last answer came after 36 s.
+
+This isn't the last review's bug: it ends by itself, and needs no delay, departure or `no_path`. NOTES.md says that a late search tries again, but not that it may cost this much. It was also seen in these ways:
+- **With one call.** With 240 robots on such rings, one such errand took 4.6 s with time standing still, 18 s at a tick a second, and 32 s at ten ticks a second.
+- **With random errands.** 256 robots asked at once, each for eight random stops and a random goal. At ten ticks a second, three were still unanswered after 140 s on the open floor, and the last took 59 s among shelves. With time standing still, those took 83 s and 22 s.
+
+### For the owner to decide
+NOTES.md or the ticket allows each of these, but it could hurt a user.
+
+1. **Should a robot do its waiting in a station, when it could wait at home?** On `...../..###`, send `PARK a 0,0`, `PARK b 4,0`, `PARK c 1,1`, `TRIP b 3,0:0 4,0 9000` and `TRIP a 2,0:3 3,0`. a asked for a stay of 3, but it departs at 1 and has the station for 8,999 ticks, until b has crossed its goal. After `TICK 1`, `TRIP c 2,0:3 1,1` gets `STOPS 9002`, and c spends 9,000 ticks in the aisle. `RELEASE b` then frees neither. If a is asked to depart at 8996, it arrives just as soon, at 9002, and c gets `STOPS 4`. So one distant booking can close a station that was meant to be shared, and the tie between a's paths decides it.
+2. **Should a delay during one stop put off the next, if that's in the same cell?** On `......`, after `PARK a 0,0`, `TRIP a 2,0:2 2,0:2 5,0` gives `STOPS 3 5`. After `TICK 4`, `DELAY a 3` holds the robot for the first packer, but still gives `STOPS 3 5`. A controller that goes by those ticks starts the second job at 5, though the first now runs until 8.
+
+### What else was tried
+All of it was against the built server, and nothing else was wrong. Paths weren't compared with a model again.
+- Shifts in real time, with 60 or 256 robots that share 4 to 20 stations and go home. Every answer was a trip. With 256 robots asking at once for six stations on the largest floor, the slowest took 66 s. No `TICK` took much over 0.1 s.
+- 150,000 robots in turn were parked, sent on a trip, delayed and removed. Memory stayed at 3 MB.
+- 3,000 slow searches were canceled as they ran, and 1,000 ended by hanging up. No thread went on working, and the next trip took 0.01 s.
+- A controller took the place of a stranger that was silent, had sent half a line, sent a byte a second, or kept sending after an HTTP request. Its first call was answered each time.
+- A search's answer came between the halves of a line, and during 200,000 `TICK`s that were sent together. Sending a million calls without reading any reply blocked the sender, though 200,000 didn't.
+- The server was killed, terminated and interrupted during a search, and started again on the same port. It came back empty, as NOTES.md says.
+- Floors with CRLF, a byte order mark, a blank last line or bad UTF-8, and ones that were empty, too large, cut short, linked or piped in. Each was read or refused with a reason. One that's cut at the end of a row passes for a smaller floor.
+- `PARK a 65535,0` gets `not_floor`, but `PARK a 65536,0` is a bad line. README.md doesn't give that limit.
