@@ -1,14 +1,10 @@
 // Drives the built server at its largest sizes, where searches really do run side by side.
-import exec
-import io
-import net
 import random
-import settings
 import server/listener { Connection }
-
-const side = 512
-pub const max_robots = 256
-const max_line_size = 1 << 17
+import ./controller {
+  Trip, ask_in_time, call, check_for_collisions, demand, draw, max_robots, number, receive, shelves,
+  side, with_server,
+}
 
 fn main() {
   with_server("rush hour", shelves(), rush_hour)
@@ -21,48 +17,7 @@ pub fn run_convoy(robot_count: Size) {
   with_server("convoy", switchbacks(), link => convoy(edit link, robot_count))
 }
 
-fn with_server(title: Literal, drawing: Str, drive: fn(edit Connection) fails listener.EndReason) {
-  program = Env.get("PROGRAM") else panic("PROGRAM isn't set")
-  port = settings.port("PORT") else panic("PORT isn't set")
-  io.save("floor.txt", drawing)
-  command = exec.any_program(program, ["--listen", "127.0.0.1:{port}", "--floor", "floor.txt"])
-  :started(server) = exec.start(command, exec.Start { output: :pipe, error: :inherit })
-    else panic("the server didn't start")
-  if Exec.stream(server, :output)?.next() is none { panic("the server didn't start") }
-
-  start = Clock.monotonic()
-  socket = net.connect("127.0.0.1", port)
-  var link = listener.wrap_outgoing(socket.id(), 60s)
-  drive(edit link)
-  Console.print("{title} took {Clock.monotonic() - start}")
-  if exec.stop(server, :term, 10s) is not :exited(0) { panic("the server didn't stop cleanly") }
-}
-
-fn receive(edit link: Connection) -> Text { link.read_line(max_line_size).utf8_lossy() }
-
-fn demand(edit link: Connection, wanted: Str) {
-  line = receive(edit link)
-  if line != wanted { panic("got {line.first_bytes(80)} in place of {wanted}") }
-}
-
-fn call(edit link: Connection, command: Str) {
-  link.send("c {command}\n")
-  demand(edit link, "c OK")
-}
-
-fn draw(is_open: fn(Int, Int) -> Bool) -> Text {
-  rows = List.filled_by(side, y => List.filled_by(side, x => if is_open(x, y) { "." } else { "#" }))
-  rows.map(row => row.join("")).join("\n")
-}
-
 // ## Every robot asks at once, while the ticks go by
-
-data Trip { depart: Int, cells: List<Text> }
-
-fn Trip.at(self, tick: Int) -> Str { @cells[(tick - @depart).clamp(0, @cells.size - 1)] }
-
-// Blocks of shelves, between aisles that are one cell wide.
-fn shelves() -> Text { draw((x, y) => x % 8 == 0 or y % 3 == 0) }
 
 // The robots trade sides across the floor, so their paths keep meeting. Each starts and ends in the
 // middle of its own stretch of aisle, so there's always a way around.
@@ -101,20 +56,6 @@ fn rush_hour(edit link: Connection) {
   check_for_collisions(trips)
 }
 
-fn check_for_collisions(trips: [Trip]) {
-  all_still = trips.map(trip => trip.depart + trip.cells.size).max() else 0
-  for tick in 0..=all_still {
-    occupants = Map.of_pairs(List.filled_by(trips.size, i => ("{trips[i].at(tick)}", i)))
-    if occupants.size < trips.size { panic("two robots share a cell at tick {tick}") }
-    for i, trip in trips {
-      other = occupants.get(trip.at(tick + 1)) else continue
-      if other != i and trips[other].at(tick + 1) == trip.at(tick) {
-        panic("two robots swap cells at tick {tick}")
-      }
-    }
-  }
-}
-
 // ## A trip with the most stops, twice around the largest floor
 
 fn corners(edit link: Connection) {
@@ -135,14 +76,6 @@ fn corners(edit link: Connection) {
   for i, cell in ["8,9", "10,9", "9,8", "9,10"] { call(edit link, "PARK fence{i} {cell}") }
 
   if ask_in_time(edit link, "TRIP a {laps}9,9") != "c ERR no_path" { panic("the goal is shut in") }
-}
-
-fn ask_in_time(edit link: Connection, command: Str) -> Text {
-  start = Clock.monotonic()
-  link.send("c {command}\n")
-  line = receive(edit link)
-  if Clock.monotonic() - start > 10s { panic("an answer took over 10 s") }
-  line
 }
 
 // ## 36 robots ask at once to visit two of six stations, and come back
@@ -181,8 +114,6 @@ fn stations(edit link: Connection) {
 
   check_for_collisions(trips)
 }
-
-fn number(word: Str) -> Int { word.to_int() else panic("that isn't a number") }
 
 // ## Every robot has a trip of the greatest length
 
