@@ -340,6 +340,71 @@ test "a search that found no path tries again if a delay has opened one" {
   expect dispatcher.complete(dispatcher.start()) == "a TRIP ann 1 0,1 1,1 2,1\n"
 }
 
+// ## Results that keep going stale
+
+// Plays an attempt during which the controller makes these calls. Returns the search's answer.
+fn Dispatcher.attempt_during(edit self, calls: Str) -> Text {
+  job = @start()
+  for call in calls.split(';') { expect not @call("c {call}").contains("ERR") }
+
+  @complete(job)
+}
+
+fn Dispatcher.book(edit self, trip: Str) {
+  expect @call("b TRIP {trip}") == "" and @complete(@start()).starts_with("b TRIP ")
+}
+
+test "holding a robot doesn't put off a no_path forever, or hold up other trips" {
+  var dispatcher = crossing()
+  dispatcher.book("bob 1,2")
+  expect dispatcher.call("p PARK cy 2,1") + dispatcher.call("a TRIP ann 2,1") == "p OK\n"
+  for _ in 0..3 { expect dispatcher.attempt_during("DELAY bob 1") == "" }
+
+  last_try = dispatcher.start()
+  expect dispatcher.call("c TRIP cy 2,1 9") == ""
+  expect dispatcher.complete(dispatcher.start()) == "c TRIP cy 9 2,1\n"
+  expect dispatcher.call("d DELAY bob 1").starts_with("d TRIP ")
+  expect dispatcher.complete(last_try) == "a ERR no_path\n"
+}
+
+test "a search whose plans keep being spoiled by delays gets try_again, and may ask again" {
+  var dispatcher = crossing()
+  dispatcher.book("bob 1,1:5 1,2")
+  expect dispatcher.call("t TICK 2") + dispatcher.call("a TRIP ann 2,1") == "t OK\n"
+  for _ in 0..3 { expect dispatcher.attempt_during("DELAY bob 1") == "" }
+
+  expect dispatcher.attempt_during("DELAY bob 1") == "a ERR try_again\n"
+  expect dispatcher.call("s STATUS").starts_with("s PARKED ann 0,1\n")
+  expect dispatcher.call("a TRIP ann 2,1") == ""
+  expect dispatcher.attempt_during("DELAY bob 1") == ""
+  expect dispatcher.complete(dispatcher.start()) == "a TRIP ann 12 0,1 1,1 2,1\n"
+}
+
+test "a search whose plans keep being spoiled by robots that are parked gets try_again" {
+  var dispatcher = crossing()
+  expect dispatcher.call("a TRIP ann 2,1") == ""
+  for _ in 0..3 {
+    expect dispatcher.attempt_during("PARK cy 1,1") == ""
+    expect dispatcher.call("r REMOVE cy") == "r OK\n"
+  }
+
+  expect dispatcher.attempt_during("PARK cy 1,1") == "a ERR try_again\n"
+}
+
+// Ann can cross only by leaving at the next tick, before Bob takes the crossing for good. So she's
+// late, looks further ahead, finds nothing, and begins again, and the delays keep that so.
+test "a search that's late and looks too far ahead by turns is answered" {
+  var dispatcher = crossing()
+  dispatcher.book("bob 1,1 2")
+  expect dispatcher.call("a TRIP ann 2,1") == ""
+  answers = [1, 2, 3, 4].map(tick => {
+    expect dispatcher.attempt_during("DELAY bob 1; TICK {tick}") == ""
+    dispatcher.complete(dispatcher.start())
+  })
+
+  expect answers == ["", "", "", "a ERR try_again\n"]
+}
+
 // ## Random calls, each of whose replies is worked out from what the controller has been told
 
 const drawing = "....\n.#..\n...."

@@ -5,12 +5,14 @@ import ./controller {
   Trip, ask_in_time, call, check_for_collisions, demand, draw, max_robots, number, receive, shelves,
   side, with_server,
 }
+import ./real_time
 
 fn main() {
   with_server("rush hour", shelves(), rush_hour)
   with_server("corners", draw((_, _) => true), corners)
   with_server("stations", shelves(), stations)
   run_convoy(48)  // slow/full_convoy.stet runs it with every robot.
+  real_time.run()
 }
 
 pub fn run_convoy(robot_count: Size) {
