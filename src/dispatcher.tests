@@ -411,7 +411,13 @@ const drawing = "....\n.#..\n...."
 const open_cells = "0,0 1,0 2,0 3,0 0,1 2,1 3,1 0,2 1,2 2,2 3,2"
 
 // The cells are as the replies spell them. A parked robot has one, and departed at tick 0.
-data Told { depart: Int, cells: List<Text>, stops: List<Stop> = [], stop_ticks: List<Int> = [] }
+data Told {
+  depart: Int,
+  cells: List<Text>,
+  stops: List<Stop> = [],
+  stop_ticks: List<Int> = [],
+  is_as_granted: Bool = false,
+}
 
 fn Told.at(self, tick: Int) -> Str { @cells[(tick - @depart).clamp(0, @cells.size - 1)] }
 fn Told.arrival(self) -> Int { @depart + @cells.size - 1 }
@@ -440,7 +446,7 @@ fn Told.find_stop_ticks(edit self) -> Int {
 }
 
 fn Told.delayed(self, now: Int, ticks: Int) -> Told {
-  var later = self
+  var later = Told { ..self, is_as_granted: false }
   for _ in 0..ticks {
     if now < @depart { later.depart += 1 } else { later.cells.insert(now - @depart, @at(now)) }
   }
@@ -450,7 +456,14 @@ fn Told.delayed(self, now: Int, ticks: Int) -> Told {
 }
 
 // A TRIP call that hasn't been answered.
-data Asked { tag: Text, stops: List<Stop>, goal: Text, not_before: Int }
+data Asked {
+  tag: Text,
+  stops: List<Stop>,
+  goal: Text,
+  not_before: Int,
+  restarts_left: Int = 3,  // for anything but other searches' grants, or being late
+  has_room_been_made: Bool = false,
+}
 
 type Controller {
   now: Int = 0,
@@ -497,10 +510,22 @@ fn Controller.delay_refusal(self, robot: Str, ticks: Int) -> Str? {
   if @is_spoiled(robot, told.delayed(@now, ticks)) { "reserved" } else { none }
 }
 
+fn Controller.makes_room(self, words: [Str]) -> Bool {
+  match words {
+    ["REMOVE" | "RELEASE" | "DELAY", ..] => true
+    ["TICK", tick] => @robots.any((_, told) => @now < told.depart <= number(tick))
+    else => false
+  }
+}
+
 // Returns the replies that a call should get at once.
 fn Controller.call(edit self, tag: Str, call: Str) -> Text {
   words = call.words().list()
   if @refusal(words) is some(reason) { return "{tag} ERR {reason}\n" }
+
+  if @makes_room(words) {
+    for _, edit asked in @unanswered { asked.has_room_been_made = true }
+  }
 
   match words {
     ["PARK", robot, cell] => @robots[robot] = Told { depart: 0, cells: [cell] }
@@ -529,15 +554,24 @@ fn Controller.answer(edit self, robot: Str, answer: Str) -> Text {
   "{asked.tag} {answer}\n"
 }
 
-// Returns the reply that a finished plan should bring, which is nothing if it has gone stale.
+// Returns the reply that a finished plan should bring, which is nothing if it's to be made again.
 fn Controller.finish(edit self, robot: Str, found: Route) -> Text {
   var told = Told { depart: found.depart, cells: found.cells.map(cell => "{cell}") }
+  if @robots.any(
+    (name, other) => name != robot and not other.is_as_granted and @is_in_the_way(other, told)
+  ) {
+    if @unanswered[robot].restarts_left == 0 { return @answer(robot, "ERR try_again") }
+    @unanswered[robot].restarts_left -= 1
+    return ""
+  }
+
   if told.depart <= @now or @is_spoiled(robot, told) { return "" }
 
   asked = @unanswered[robot]
   expect told.depart >= asked.not_before
   expect told.cells[0] == @robots[robot].at(@now) and told.cells.last() == asked.goal
   told.stops = asked.stops
+  told.is_as_granted = true
 
   // The trip lasts no longer than it has to.
   (served, arrival) = (told.find_stop_ticks(), told.arrival())
@@ -547,12 +581,13 @@ fn Controller.finish(edit self, robot: Str, found: Route) -> Text {
 }
 
 fn Controller.is_spoiled(self, robot: Str, plan: Told) -> Bool {
-  @robots.any(
-    (name, other) => name != robot
-      and (@would_collide(plan, other)
-        or (@now < plan.depart and @is_due_in(other, plan.cells[0]))
-        or (@now < other.depart and @is_due_in(plan, other.cells[0])))
-  )
+  @robots.any((name, other) => name != robot and @is_in_the_way(other, plan))
+}
+
+fn Controller.is_in_the_way(self, other: Told, plan: Told) -> Bool {
+  @would_collide(plan, other)
+    or (@now < plan.depart and @is_due_in(other, plan.cells[0]))
+    or (@now < other.depart and @is_due_in(plan, other.cells[0]))
 }
 
 fn Controller.would_collide(self, a: Told, b: Told) -> Bool {
@@ -652,13 +687,21 @@ fn Controller.expect_end(
   }
 }
 
-// A search that found nothing may try again, unless the attempt would be just the same.
+// A search that found nothing may start over, unless the attempt would be just the same. On its
+// last try, no_path need only have been true when the attempt began.
 fn Controller.expect_no_path_only_if_true(edit self, fleet: Fleet, job: Job, replies: Str) {
   robot = job.search.robot
-  Asked { stops, not_before, .. } = copy @unanswered[robot]
+  Asked { stops, not_before, restarts_left, has_room_been_made, .. } = copy @unanswered[robot]
   soonest = max(not_before, @now + 1)
+  may_be_stale = job.fleet != fleet or job.earliest != soonest
+  is_last_try = restarts_left == 0 and has_room_been_made
   if replies == "" {
-    expect job.fleet != fleet or job.earliest != soonest
+    expect may_be_stale and not is_last_try
+    if has_room_been_made { @unanswered[robot].restarts_left -= 1 }
+  } else if is_last_try and job.earliest == max(not_before, job.fleet.now + 1) {
+    expect replies == @answer(robot, "ERR no_path")
+  } else if replies.ends_with(" try_again\n") {
+    expect may_be_stale and is_last_try and replies == @answer(robot, "ERR try_again")
   } else {
     expect replies == @answer(robot, "ERR no_path")
     expect soonest_arrival(fleet, robot, open_cells.words().map(cell_at), stops, job.goal, soonest)
@@ -699,4 +742,56 @@ test "however plans finish, robots never collide, and each call gets its one ans
 
   controller.expect_no_collisions()
   expect controller.unanswered.is_empty()
+}
+
+// ## A controller whose calls never stop
+
+type Shift { dispatcher: Dispatcher, controller: Controller = Controller {}, next_tag: Int = 0 }
+
+fn Shift.call(edit self, call: Str) {
+  @next_tag += 1
+  expect @dispatcher.call("{@next_tag} {call}") == @controller.call("{@next_tag}", call)
+}
+
+// Makes a call of any kind, and finishes at once any search that it starts.
+fn Shift.act(edit self, edit rng: random.Rng) {
+  now = @controller.now
+  @call(
+    if rng.below(4) == 0 { @controller.random_delay(edit rng) } else { random_call(edit rng, now) }
+  )
+  if @controller.next_attempt(edit @dispatcher) is some(attempt) {
+    @controller.expect_end(edit @dispatcher, attempt, is_stopped: false)
+  }
+}
+
+// Ends the attempt, after calls that make its result stale, if a few tries find any.
+fn Shift.end_stale(edit self, attempt: Attempt, edit rng: random.Rng) {
+  for tries_left in reverse 0..12 {
+    var tried = self
+    for _ in 0..=rng.below(3) { tried.act(edit rng) }
+
+    tried.controller.expect_end(edit tried.dispatcher, attempt, is_stopped: false)
+    if tried.controller.unanswered.has("slow") or tries_left == 0 {
+      self = tried
+      return
+    }
+  }
+}
+
+test "whatever is called during each of its attempts, a search is answered" (seed: u32) {
+  var rng = random.new(seed), shift = Shift { dispatcher: Dispatcher(Fleet(floor.parse(drawing))) }
+  shift.call("PARK slow 0,0")
+  for _ in 0..15 { shift.act(edit rng) }
+
+  shift.call("TRIP slow {random_stops(edit rng)}{rng.below(4)},{rng.below(3)} 0")
+  var attempts = 0
+  while shift.controller.unanswered.has("slow") {
+    attempt = shift.controller.next_attempt(edit shift.dispatcher) else panic("it isn't in line")
+    shift.end_stale(attempt, edit rng)
+
+    // Three may be spoiled by grants. Each of four tries may be late four times, since no more than
+    // eight ticks pass during an attempt.
+    attempts += 1
+    expect attempts <= 3 + 4 * 5
+  }
 }
