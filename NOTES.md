@@ -1,7 +1,7 @@
 # Notes
 
 ## Open questions
-- **What should happen to a delay that would run into another robot?** The ticket lists only `unknown_robot`, `no_trip` and `too_long`, but a held robot may be in the way of one that's due behind it, or come too late to a cell further on. Granting that would break rules 1 to 3, and moving the other trip would break rule 10. So it's refused with `ERR reserved`, after those three. The cost is that a packer can't always get more time: at a busy station, the controller first has to delay or give back the trips that come next, and the refusal doesn't say whose they are. A call that delays several robots together would help, but the ticket doesn't ask for one.
+None.
 
 ## Rules that must always hold
 1. Two robots are never in one cell at the same tick, at a stop or anywhere else.
@@ -9,8 +9,8 @@
 3. A parked robot keeps its cell until it leaves, so a trip that hasn't started can always be given back.
 4. A canceled search leaves no reservations behind.
 5. A granted path is one that the robot can drive: from where it stands to its goal, over open floor, at most a cell a tick, and starting in the future, no earlier than the call asked.
-6. Each call is answered once. A spoiled plan is planned again, and the path in the answer is the one that's reserved.
-7. A call is refused only for a reason that's true, and a refused call changes no reservation.
+6. Each call is answered once, however long the other calls go on. A plan that another search spoils is planned again, and the path in the answer is the one that's reserved.
+7. A call is refused only for a reason that's true, or for `no_path` on a search's last try, that was true when the attempt began. A refused call changes no reservation.
 8. A granted path serves every stop that was asked for, in order, for its full stay, at the ticks that the controller is told.
 9. A trip is reserved whole or not at all.
 10. A delay never changes where its robot is or has been, or any other robot's trip.
@@ -26,15 +26,17 @@
 - A trip without stops to the cell that the robot is in is granted, as a path of that one cell.
 - A path is the soonest that there was when its attempt began. It's granted even if a sooner one has opened since.
 - A trip departs at the next tick at the earliest. Each time that its departure passes during the search, the next attempt looks twice as far ahead.
-- `no_path` means that no path serves every stop and arrives within 10,000 ticks of the last attempt's earliest departure, stays included, given the reservations when it's answered. So a search that found none tries again if it had looked past the next tick, or if a robot was removed, gave back a trip, was delayed or set off meanwhile. The second counts as being spoiled.
+- `no_path` means that no path serves every stop and arrives within 10,000 ticks, stays included, given the reservations when it's answered. Those ticks count from its attempt's earliest departure, and not from the answer. So a search that found none starts over from the next tick if it had looked past that, or if *room was made* meanwhile: a robot was removed, gave back a trip, was delayed or set off.
+- Two things count toward README.md's limit of three restarts. One is a plan that runs into a robot that was parked or delayed, even if it's also late or spoiled by a grant. The other is starting over after finding no path, if room has been made at any time since the call. Neither holds up other searches.
 - Waiting counts toward those 10,000 ticks. So a trip of one move gets `no_path` if another robot is booked through its goal 20,000 ticks ahead.
 - A trip's first cell is reserved for all later ticks until the trip starts, since it may be given back. A trip that needs that cell gets `no_path` until then, and has to be asked for again. In an aisle, that's any robot that asks to follow another before the other has set off.
 - `DELAY` makes the rest of a trip 1 to 10,000 ticks later, without a search. A trip that hasn't started departs later, and can be given back until then. One that has started waits in the cell that it's in at the present tick.
 - A delayed path may last 10,000 ticks from departure to arrival. A later departure doesn't count toward that, so there's no limit to how often a trip is delayed before it starts.
 - After a delay, each stop's tick is again the earliest at which the path serves it. So holding a robot in a stop's cell that it was only to cross can make that stop's tick earlier, and even one that has passed.
-- A delay doesn't wait for open searches. It can spoil one, however often that has been spoiled before.
+- A delay that would run into another robot gets `ERR reserved`, after the other three refusals. No other trip is moved, and no call delays several robots. So a packer can't always get more time, and the refusal doesn't say whose trip is in the way.
+- A delay doesn't wait for open searches, and can make any of them start over.
 - The server never moves a parked robot or changes a granted trip to make room.
-- Up to eight searches run at once, and the oldest goes next. Once one has been spoiled three times, later ones start no attempt until it's answered.
+- Up to eight searches run at once, and the oldest goes next. Once one has been spoiled three times by others' grants, later ones start no attempt until it's answered.
 - A search that panics, runs out of memory or comes back with a wrong plan gets `search_failed`, and isn't tried again. The log says why.
 - If there are several reasons to refuse a call, it's given the first in README.md's table.
 - The controller keeps time, and tells the server each tick.

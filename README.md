@@ -31,7 +31,7 @@ A call is one line, which begins with a tag of the controller's choice. Its repl
 |-|-|-|-|
 | `PARK robot x,y` | Puts a new robot on the floor | `OK` | `name_taken` `too_many_robots` `not_floor` `reserved` |
 | `REMOVE robot` | Takes a parked robot off it | `OK` | `unknown_robot` `busy` |
-| `TRIP robot [stop…] x,y [tick]` | Reserves the path that serves the stops and ends at `x,y` soonest, departing no earlier than `tick` | `TRIP robot depart cell…`, and then `STOPS tick…` if it has stops | `unknown_robot` `busy` `too_many_stops` `not_floor` `no_path` `canceled` `search_failed` |
+| `TRIP robot [stop…] x,y [tick]` | Reserves the path that serves the stops and ends at `x,y` soonest, departing no earlier than `tick` | `TRIP robot depart cell…`, and then `STOPS tick…` if it has stops | `unknown_robot` `busy` `too_many_stops` `not_floor` `no_path` `try_again` `canceled` `search_failed` |
 | `CANCEL robot` | Ends the robot's search, whose call gets `ERR canceled` | `OK` | `unknown_robot` `no_search` |
 | `RELEASE robot` | Gives back a trip that hasn't started | `OK` | `unknown_robot` `no_trip` `started` |
 | `DELAY robot n` | Makes the rest of the robot's trip n ticks later | The trip's new `TRIP` line | `unknown_robot` `no_trip` `too_long` `reserved` |
@@ -41,6 +41,7 @@ A call is one line, which begins with a tag of the controller's choice. Its repl
 - **A path** has a cell for each tick from `depart` on, so a repeated cell is a wait. The robot then stays in the last cell. A trip has *started* once time reaches `depart`, and until then no other robot may plan through its first cell.
 - **Let robots act on a tick only after its `TICK` is answered.** Every trip that departs at that tick is sent before that reply.
 - **A robot has one search or one trip at a time,** and is otherwise `busy`. If `CANCEL` gets `no_search` because the trip was just granted, `RELEASE` it.
+- **Every `TRIP` is answered,** however long the other calls go on. A search starts over at most **three** times because robots were parked, removed, given back or delayed, or set off. If that happens a fourth time, the answer is `no_path` if its last attempt found none from the soonest departure, though a way may have opened since that attempt began. Otherwise it's `try_again`, which reserves nothing, and the robot may ask again at once. Being spoiled by another search's grant, or being late, doesn't count.
 - **There's one connection at a time.** When it ends, or the controller closes just its sending side, its searches are canceled and its trips stay. After reconnecting, ask for `STATUS` before the next `TICK`, since a trip or a delay may have been granted whose reply was lost.
 - **The server hangs up** with `* BYE` and a reason: `full` to a second controller, `idle` after a minute without a call (repeating the current `TICK` will do), `bad_line`, or `shutdown`. Make the first call within five seconds, or the next client to connect takes the place, and this one gets `full`.
 
@@ -88,7 +89,7 @@ A trip's goal is the robot's for good, but a stop is reserved only while the pat
 - `PARK` succeeds exactly when the name is new, the fleet isn't full, and the cell is open floor that no robot is in or due in.
 
 **Calls**
-- A call is refused at once exactly when one of the table's reasons is true of it, leaving aside `no_path`, `canceled` and `search_failed`, which a search comes to later. The reason that's given is a true one, and a refused call changes no reservation and no search.
+- A call is refused at once exactly when one of the table's reasons is true of it, leaving aside `no_path`, `try_again`, `canceled` and `search_failed`, which a search comes to later. The reason that's given is a true one, and a refused call changes no reservation and no search.
 - Any other call is carried out, and changes no other robot's reservation. It ends no other robot's search, though it may make one start over. `STATUS` is answered with the reservations as they stand.
 - Each call gets one queued reply with its tag, or else one open search, which ends by queuing that reply. No reply is repeated, and none is dropped except by hanging up.
 - Opening or canceling a search changes no reservation, and nor does hanging up, which ends every search. A search that has ended never reopens, and a plan that comes in for it changes nothing.
@@ -98,8 +99,9 @@ A trip's goal is the robot's for good, but a stop is reserved only while the pat
 A search makes one or more *attempts*, each on a copy of the reservations. An attempt's result can go *stale* if those change, or time moves on, while it runs.
 - A finished plan that passes the checks below is granted exactly when its search is open, it departs in the future, and it conflicts with no reservation as they stand then. Granting it changes no other robot's path.
 - A search that reserves a path queues that path as its call's answer, and never queues one that it didn't reserve.
-- `no_path` is given only if an attempt found nothing, that attempt covered the soonest departure that's still possible, and no way has been cleared for the trip since it began. If nothing has changed since such an attempt began, that is the answer. That the planner overlooks no trip is only tested. It looks 10,000 ticks past its attempt's earliest departure, so if time moved on meanwhile, asking again may find a trip.
-- A stale result leaves its search unanswered, and in line for another attempt at the same stops and goal. If searches are waiting and none is running, one of them can start. That may be the same one every time.
+- `no_path` is given only if an attempt found nothing, that attempt covered the soonest departure that's still possible, and no way has been cleared for the trip since it began. If nothing has changed since such an attempt began, that is the answer. On a search's last try, it's enough that the attempt covered the soonest departure when it began. That the planner overlooks no trip is only tested. It looks 10,000 ticks past its attempt's earliest departure, so if time moved on meanwhile, asking again may find a trip.
+- A search is *upset* if a robot that was parked or delayed is in its plan's way, or if it has to look again for a path, and room has been made since its call. It starts over for that at most three times. The fourth time, on its last try, it gets `no_path` or `try_again`, and nothing else gets `try_again`. Telling which robots were parked or delayed, and when room was made, is only tested.
+- Any other stale result leaves its search unanswered, and in line for another attempt at the same stops and goal. If searches are waiting and none is running, one of them can start. That may be the same one every time.
 - Starting an attempt changes no reservation and no reply, and ending one changes no other robot's search.
 
 **Stops**
@@ -115,7 +117,7 @@ A search makes one or more *attempts*, each on a copy of the reservations. An at
 ### Where the proofs stop
 They run from a call that has been parsed to a reply that's queued, and are about steps that don't panic. If a step panics, its changes are dropped, and its search gets `search_failed` or its connection is closed. They share four small definitions with the code, which are only tested: which cells are open, when a trip is over, the path of a parked robot, and whether an attempt's search is still open.
 
-**They don't show that a `TRIP` is ever answered.** A search can start over for as long as other robots are delayed, or set off, faster than it can finish. Once other robots have made it start over three times, all later searches wait until it's answered or canceled. REVIEWS.md has a case.
+**They don't show that a `TRIP` is ever answered.** They limit how often a search is upset, but that it stops being spoiled by grants, or being late, is only tested.
 
 ### Checked on every grant
 The planner isn't proved, so each plan is checked as the server runs. Its robot has to be parked, and the path has to begin where that robot stands, serve the call's stops at the ticks that it gives, end at the call's goal, depart no earlier than the call's tick, stay on open floor and never jump. A plan that fails gets `search_failed`. A plan that can't be granted is also checked against the reservations that its attempt began with, and gets `search_failed` if it didn't fit those either.
@@ -124,13 +126,13 @@ It's proved that these checks can't be got around: every path in a search's answ
 
 ### Only tested
 - The planner finds the path through the stops to the goal that ends soonest, if there is one within 10,000 ticks. It's compared with a plain search that tries every move at every tick, and so is each `no_path`, as it's answered.
-- Once the calls stop, every search is answered, whatever order plans finish in. Each reply to a run of random calls is compared with a plain model's.
+- Every search is answered, whatever order plans finish in, and even if calls are chosen to make each of its results stale. Each reply to a run of random calls is compared with a plain model's.
 - Of several reasons to refuse a call, it's given the first in the table.
 - A robot whose search is open has no trip, so delaying it gets `no_trip`.
 - The floor and each line are read correctly, and each reply is written correctly and sent in order.
 - A connection that's closed, half closed, idle or sends a bad line has its searches canceled, and keeps its trips.
 - Eight searches run at once, the oldest goes next, and one that's canceled or fails gives up its place. These tests hold a search back or break it before it reaches its helper thread. Stopping that thread is left to Stet's library.
-- The built server routes 256 robots at once across the largest floor, takes one around it with eight stops, and has 36 share six stations (test/run.stet). It holds 255 trips of the greatest length, and checks the longest delays against them (slow/full_convoy.stet).
+- The built server routes 256 robots at once across the largest floor, takes one around it with eight stops, and has 36 share six stations (test/run.stet). It answers a long search while a robot is held, or others set off, ten times a second (test/real_time.stet). It holds 255 trips of the greatest length, and checks the longest delays against them (slow/full_convoy.stet).
 
 ## How it's built
 | In src/ | |

@@ -2,7 +2,9 @@
 //
 // Nothing here waits. A search works on a `Job`, which has a copy of the fleet, so it reserves
 // nothing until its plan comes back to `finish`.
-import ./fleet { Fleet, delay_collides, fits, is_free, max_robots, only_delays, only_reserves }
+import ./fleet {
+  Fleet, delay_collides, fits, is_free, is_upset, max_robots, only_delays, only_reserves,
+}
 import ./floor { Cell }
 import ./protocol { Answer, Call, Command, Reply }
 import ./refusal { Refusal }
@@ -14,6 +16,10 @@ const max_stops = 8
 // later one starts an attempt until it's answered.
 const spoils_before_priority = 3
 
+// Nothing can hold back the controller's other calls, or the robots that set off. A search that has
+// to start over for one of those is upset. It does so only this often, and is then refused.
+const max_upsets = 3
+
 // A call for a trip that hasn't been answered yet.
 data Search {
   serial: Int,  // Counts up, in the order of the calls.
@@ -21,8 +27,10 @@ data Search {
   stops: List<Stop>,
   goal: Cell,
   not_before: Tick,
+  times_room_made: Int,  // the fleet's count, when the call was made
   lead: Int = 1,  // How many ticks ahead of the present the next attempt has to depart, at least.
-  times_spoiled: Int = 0,
+  times_spoiled: Int = 0,  // by other searches' grants
+  times_upset: Int = 0,
   is_running: Bool = false,
 }
 
@@ -30,6 +38,8 @@ data Search {
 fn Search.is_met_by(self, plan: Route) -> Bool {
   plan.goal() == @goal and plan.depart >= @not_before and plan.serves(@stops)
 }
+
+fn Search.soonest_departure(self, now: Tick) -> Int { max(@not_before, now + 1) }
 
 // The serial number tells a search from a later one for the same robot.
 pub data SearchId { robot: Text, serial: Int }
@@ -55,6 +65,13 @@ pub type Dispatcher {
     }
   }
   claim every _, search in @searches { search.serial < @next_serial and search.lead >= 1 }
+  claim every _, search in @searches { 0 <= search.times_upset <= 3 }
+  // Only the end of an attempt changes how often a search has been upset.
+  claim every method except [finish, finish_without_plan, count_upset] {
+    every robot, was in old @searches {
+      if @searches.get(robot) is some(search) { search.times_upset == was.times_upset }
+    }
+  }
   claim every robot, _ in @searches { @fleet.routes.has(robot) }
   // However often a search is planned again, it's for the same call.
   claim every method {
@@ -249,7 +266,15 @@ fn Dispatcher.open_search(
     fail Refusal.not_floor
   }
 
-  @searches[robot] = Search { serial: @next_serial, tag, stops, goal, not_before }
+  @searches[robot] = Search {
+    serial: @next_serial,
+    tag,
+    stops,
+    goal,
+    not_before,
+    times_room_made: @fleet.times_room_made,
+  }
+
   @next_serial += 1
 }
 
@@ -320,29 +345,41 @@ fn Dispatcher.has_priority_before(self, serial: Int) -> Bool {
   )
 }
 
-// Takes an attempt's result. If that has gone stale, the search waits for another attempt. A plan
-// that's wrong in itself can only come from a bug in the planner, so that panics.
+// Takes an attempt's result. If that has gone stale, the search waits for another attempt, unless
+// it has been upset too often. A plan that's wrong in itself can only come from a bug in the
+// planner, so that panics.
 pub fn Dispatcher.finish(edit self, job: Job, plan: Route?) {
   require job.fleet.now <= @fleet.now, job.fleet.now < job.earliest
   require job.fleet.routes.has(job.search.robot), not job.fleet.has_trip(job.search.robot)
 
   spec id = job.search
+  spec was_upset = (old self).is_open(id) and upsets(old self, id.robot, plan)
+  spec is_last_try = was_upset and (old @searches)[id.robot].times_upset == 3
 
   claim keeps_other_searches(old self, self, id.robot)
 
   // A search that was canceled leaves nothing behind.
   claim if not (old self).is_open(id) { identical(self, old self) }
 
-  // A plan that fits is granted, and one that has gone stale leaves its search waiting, unanswered.
+  // A plan that fits is granted. A stale result leaves its search waiting, unanswered, unless
+  // that's the fourth time that it's upset.
   claim if (old self).is_open(id) {
     match plan {
+      none if is_last_try => {
+        ends_search(old self, self, id.robot, :refused(:no_path))
+          or (not began_at_soonest(old self, job)
+            and ends_search(old self, self, id.robot, :refused(:try_again)))
+      }
       none if not @is_open(id) => ends_search(old self, self, id.robot, :refused(:no_path))
+      some(_) if is_last_try => ends_search(old self, self, id.robot, :refused(:try_again))
       some(proposed) if fits(old @fleet, id.robot, proposed) => {
         ends_search(old self, self, id.robot, :trip(id.robot, proposed))
       }
       else => {
         @is_open(id)
           and not @searches[id.robot].is_running
+          and @searches[id.robot].times_upset
+            == (old @searches)[id.robot].times_upset + (if was_upset { 1 } else { 0 })
           and @outbox == old @outbox
           and identical(@fleet, old @fleet)
       }
@@ -354,9 +391,10 @@ pub fn Dispatcher.finish(edit self, job: Job, plan: Route?) {
     stale.depart >= job.earliest and fits(job.fleet, id.robot, stale)
   }
 
-  // The answer is `no_path` only if the attempt could have found any trip that can be granted now.
-  claim if (old self).is_open(id) and plan is none and not @is_open(id) {
-    every trip: Route {
+  // The answer is `no_path` only if the attempt could have found any trip that can be granted now,
+  // or on the last try, any that could be when it began.
+  claim if (old self).is_open(id) and ends_search(old self, self, id.robot, :refused(:no_path)) {
+    (is_last_try and began_at_soonest(old self, job)) or every trip: Route {
       if was_asked_for(old self, id.robot, trip) and fits(old @fleet, id.robot, trip) {
         trip.depart >= job.earliest and fits(job.fleet, id.robot, trip)
       }
@@ -365,7 +403,7 @@ pub fn Dispatcher.finish(edit self, job: Job, plan: Route?) {
 
   // And it is `no_path` if nothing has changed, and the attempt skipped no tick.
   claim if (old self).is_open(id) and plan is none and identical(job.fleet, old @fleet) {
-    not @is_open(id) or job.earliest > max((old @searches)[id.robot].not_before, @fleet.now + 1)
+    ends_search(old self, self, id.robot, :refused(:no_path)) or not began_at_soonest(old self, job)
   }
 
   // The only route that's ever reserved is the one that the controller is told of.
@@ -389,28 +427,60 @@ pub fn Dispatcher.finish(edit self, job: Job, plan: Route?) {
   if not @searches[robot].is_met_by(found) { panic("the plan is for another trip") }
 
   // allow(slow-guard): checking that the plan is drivable costs far less than finding it did.
-  match @fleet.grant(robot, found) {
-    :granted => return @close_search(robot, :trip(robot, found))
+  verdict = @fleet.grant(robot, found)
+  if verdict is not :granted and not job.allows(found) {
+    panic("the plan didn't fit even when its attempt began")
+  }
+
+  @searches[robot].is_running = false
+  match verdict {
+    :granted => @close_search(robot, :trip(robot, found))
+    :upset => @count_upset(robot, or_else: :try_again)
     :spoiled => @searches[robot].times_spoiled += 1
     // If ticks came faster than a search could end, the same lead would be too short every time.
     :late => @searches[robot].lead *= 2
   }
-
-  if not job.allows(found) { panic("the plan didn't fit even when its attempt began") }
-  @searches[robot].is_running = false
 }
 
-// Finding no path can go stale too, so it's the answer only if another attempt could do no better.
+// Finding no path can go stale too, so the search starts over if another attempt could do better.
 fn Dispatcher.finish_without_plan(edit self, job: Job) {
   robot = job.search.robot
-  has_made_room = @fleet.has_made_room_since(job.fleet)
-  skipped_ticks = job.earliest > max(@searches[robot].not_before, @fleet.now + 1)
-  if not has_made_room and not skipped_ticks { return @close_search(robot, :refused(:no_path)) }
+  search = @searches[robot]
+  if job.earliest <= search.soonest_departure(@fleet.now)
+      and not @fleet.has_made_room_since(job.fleet) {
+    return @close_search(robot, :refused(:no_path))
+  }
 
-  // Robots that kept setting off could otherwise put off the answer forever.
-  if has_made_room { @searches[robot].times_spoiled += 1 }
-  if skipped_ticks { @searches[robot].lead = 1 }
+  @searches[robot].lead = 1
   @searches[robot].is_running = false
+
+  // Being late and looking too far ahead by turns ends by itself, unless room keeps being made.
+  // That needn't be during this attempt.
+  if @fleet.times_room_made != search.times_room_made {
+    was_true = job.earliest <= search.soonest_departure(job.fleet.now)
+    @count_upset(robot, or_else: if was_true { :no_path } else { :try_again })
+  }
+}
+
+// Lets the search start over, or else refuses its call, if it has done so too often.
+fn Dispatcher.count_upset(edit self, robot: Str, or_else: Refusal) {
+  if @searches[robot].times_upset >= max_upsets { return @close_search(robot, :refused(or_else)) }
+  @searches[robot].times_upset += 1
+}
+
+// If the result is stale, it counts against the search: a robot that was parked or delayed is in
+// the plan's way, or there's no plan, and room has been made since the call.
+spec fn upsets(dispatcher: Dispatcher, robot: Str, plan: Route?) -> Bool {
+  dispatcher.searches.get(robot) is some(search) and match plan {
+    some(found) => is_upset(dispatcher.fleet, robot, found)
+    none => dispatcher.fleet.times_room_made != search.times_room_made
+  }
+}
+
+// The attempt left out no departure that was possible when it began.
+spec fn began_at_soonest(dispatcher: Dispatcher, job: Job) -> Bool {
+  dispatcher.searches.get(job.search.robot) is some(search)
+    and job.earliest <= max(search.not_before, job.fleet.now + 1)
 }
 
 spec fn keeps_other_searches(before: Dispatcher, after: Dispatcher, robot: Str) -> Bool {

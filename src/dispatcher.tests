@@ -100,7 +100,8 @@ test "robots that keep setting off don't put off a no_path forever" {
   }
 
   last_try = dispatcher.start()
-  expect dispatcher.call("b TRIP bob 1,0") == "" and dispatcher.next_job() is none
+  expect dispatcher.call("b TRIP bob 1,0") == ""
+  expect dispatcher.complete(dispatcher.start()) == "b TRIP bob 10 1,2 1,1 1,0\n"
   expect dispatcher.call("t TICK 12") + dispatcher.complete(last_try) == "t OK\na ERR no_path\n"
 }
 
@@ -403,6 +404,43 @@ test "a search that's late and looks too far ahead by turns is answered" {
   })
 
   expect answers == ["", "", "", "a ERR try_again\n"]
+}
+
+test "a search that's only late never gets try_again, however often it looks too far ahead" {
+  var dispatcher = crossing()
+  dispatcher.book("bob 1,1 122")
+  expect dispatcher.call("a TRIP ann 2,1") == ""
+
+  // Ann has to leave by tick 121. The ticks slow down as that nears, so she looks past it six
+  // times.
+  for times_late in reverse 1..7 {
+    for _ in 0..times_late {
+      late = dispatcher.start()
+      expect dispatcher.call("t TICK {late.earliest}") + dispatcher.complete(late) == "t OK\n"
+    }
+
+    expect dispatcher.complete(dispatcher.start()) == ""
+  }
+
+  expect dispatcher.complete(dispatcher.start()).starts_with("a TRIP ann ")
+}
+
+test "a search that's only spoiled by grants never gets try_again" {
+  var dispatcher = Dispatcher(Fleet(floor.parse("........\n........")))
+  for x in 0..8 { expect dispatcher.call("p PARK r{x} {x},0") == "p OK\n" }
+
+  // Seven older searches are granted one by one, and each crosses r7's goal later than the last.
+  for x in 0..7 {
+    expect dispatcher.call("b TRIP r{x} 7,1:0 {x},0 {100 * x}") == ""
+  }
+
+  expect dispatcher.call("a TRIP r7 7,1") == ""
+  for older in List.filled_by(7, _ => dispatcher.start()) {
+    job = dispatcher.start()
+    expect dispatcher.complete(older).starts_with("b TRIP ") and dispatcher.complete(job) == ""
+  }
+
+  expect dispatcher.complete(dispatcher.start()).starts_with("a TRIP r7 ")
 }
 
 // ## Random calls, each of whose replies is worked out from what the controller has been told

@@ -10,6 +10,8 @@ pub type Fleet {
   pub readonly floor: Frozen<Floor>,
   pub readonly now: Tick = 0,
   pub readonly routes: Map<Text, Route> = Map(),
+  // Goes up whenever a robot is removed, gives back its trip, is delayed or sets off.
+  pub readonly times_room_made: Int = 0,
 }
   claim every a, a_route in @routes {
     every b, b_route in @routes { a == b or stay_apart(a_route, b_route, @now) }
@@ -93,6 +95,7 @@ pub fn Fleet.remove(edit self, robot: Str) {
   if not @routes.has(robot) { fail Refusal.unknown_robot }
   if @has_trip(robot) { fail Refusal.busy }
   @routes.swap_remove(robot)
+  @times_room_made += 1
 }
 
 pub fn Fleet.advance(edit self, tick: Tick) {
@@ -100,12 +103,24 @@ pub fn Fleet.advance(edit self, tick: Tick) {
   claim @now == max(tick, old @now) and identical(@routes, old @routes)
 
   if tick < @now { fail Refusal.past_tick }
+  if @routes.any((_, trip) => @now < trip.depart <= tick) { @times_room_made += 1 }
   @now = tick
 }
 
-// A plan can go stale while it's being worked out: time may pass its departure, or another robot
-// may be given a cell that it needs.
-pub type Verdict = granted | late | spoiled
+// A plan can go stale while it's being worked out. If that's for several reasons, the first is
+// given.
+pub type Verdict =
+  | granted
+  | upset    // A robot has been parked or delayed in its way.
+  | late     // Time has passed its departure.
+  | spoiled  // Another search has been granted a cell that it needs.
+
+// A robot that was parked or delayed is in the plan's way.
+pub spec fn is_upset(fleet: Fleet, robot: Str, plan: Route) -> Bool {
+  any other, theirs in fleet.routes {
+    other != robot and not theirs.is_as_planned and not stay_apart(plan, theirs, fleet.now)
+  }
+}
 
 pub spec fn fits(fleet: Fleet, robot: Str, plan: Route) -> Bool {
   plan.depart > fleet.now and has_room(fleet, robot, plan)
@@ -119,11 +134,22 @@ pub fn Fleet.grant(edit self, robot: Str, plan: Route) -> Verdict {
   proved require serves_in_order(plan, plan.stops())
 
   claim (result is :granted) == fits(old self, robot, plan)
+  claim (result is :upset) == is_upset(old self, robot, plan)
   claim if result is :granted { only_reserves(old self, self, robot, plan) }
   claim if result is not :granted { identical(self, old self) }
 
+  is_blocked = not @has_room_for(robot, plan)
+  if is_blocked
+      and @routes.any(
+        (other, theirs) => other != robot
+          and not theirs.is_as_planned
+          and route.conflict(plan, theirs, @now)
+      ) {
+    return :upset
+  }
+
   if plan.has_started(@now) { return :late }
-  if not @has_room_for(robot, plan) { return :spoiled }
+  if is_blocked { return :spoiled }
   @routes[robot] = plan
   :granted
 }
@@ -177,6 +203,7 @@ pub fn Fleet.give_back(edit self, robot: Str) {
   }
 
   @routes[robot] = parked
+  @times_room_made += 1
 }
 
 // If the robot were delayed, it would share a cell with another, swap cells with one, or enter the
@@ -224,6 +251,7 @@ pub fn Fleet.delay(edit self, robot: Str, ticks: DelayTicks) {
   if delayed.arrival() - delayed.depart > route.max_trip_ticks { fail Refusal.too_long }
   if not @has_room_for(robot, delayed) { fail Refusal.reserved }
   @routes[robot] = delayed
+  @times_room_made += 1
 }
 
 // What the fleet's claim comes to, in terms of where its robots are.

@@ -58,7 +58,7 @@ test "a delay frees the ticks that the trip had, and reserves the later ones" {
   var fleet = crossing()
   expect fleet.grant("ann", trip(1, "0,1 1,1 2,1")) is :granted
   fleet.delay("ann", 1)
-  expect fleet.grant("bob", trip(2, "1,0 1,1 1,2")) is :spoiled
+  expect fleet.grant("bob", trip(2, "1,0 1,1 1,2")) is :upset
   expect fleet.grant("bob", trip(1, "1,0 1,1 1,2")) is :granted
 }
 

@@ -12,6 +12,7 @@ pub type Refusal =
   | too_many_stops
   | too_long  // The delay would make the path last longer than a trip may.
   | no_path
+  | try_again  // The search had to start over too often. Another may do better.
   | canceled
   | no_search      // There's nothing to cancel, perhaps because it has just been answered.
   | search_failed  // The search ran out of memory, or met a bug. The log says which.

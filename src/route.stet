@@ -20,15 +20,16 @@ pub type Route {
   pub readonly depart: Tick,
   pub readonly cells: Frozen<List<Cell>>,
   pub readonly services: List<Service> = [],  // one for each of its trip's stops
+  pub readonly is_as_planned: Bool,           // A search made it, and it hasn't been delayed since.
 } where cells.size >= 1
 
 pub fn Route.new(depart: Tick, take cells: List<Cell>) -> Route {
   require cells.size >= 1
 
-  Route { depart, cells: Frozen.of(cells) }
+  Route { depart, cells: Frozen.of(cells), is_as_planned: true }
 }
 
-pub fn Route.parked(cell: Cell) -> Route { Route.new(0, [cell]) }
+pub fn Route.parked(cell: Cell) -> Route { Route { ..Route.new(0, [cell]), is_as_planned: false } }
 
 pub fn Route.origin(self) -> Cell { @cells[0] }
 pub fn Route.goal(self) -> Cell { @cells[@cells.size - 1] }
@@ -202,11 +203,14 @@ fn Route.delayed_path(self, now: Tick, ticks: DelayTicks) -> Route {
 
   claim visits(result.cells) == visits(@cells)
 
-  if not @has_started(now) { return Route { depart: @depart + ticks, cells: @cells } }
+  if not @has_started(now) {
+    return Route { depart: @depart + ticks, cells: @cells, is_as_planned: false }
+  }
+
   driven = now - @depart
   cells = @cells[..driven] + List.filled(ticks, @cells[driven]) + @cells[driven..]
   proof waiting_visits_nothing(@cells, cells, driven, ticks)
-  Route(@depart, cells)
+  Route { depart: @depart, cells: Frozen.of(cells), is_as_planned: false }
 }
 
 // The cells that a path visits, in order, without its waits.
