@@ -2,21 +2,29 @@
 // these one after another, so that no other script takes their cores.
 import tasks
 import server/listener { Connection }
-import ./controller { call, receive, shelves, with_server }
+import ./controller { Trip, call, draw, number, receive, shelves, side, with_server }
 
 pub fn run() {
   with_server("a shut-in goal and a held robot", shelves(), shut_in_while_held)
   with_server("a held robot's station", shelves(), station_of_held_robot)
   with_server("a shut-in goal and robots that set off", shelves(), shut_in_while_setting_off)
+
+  open = draw((_, _) => true)
+  with_server("a busy floor", open, link => goals_crossed_later(edit link, step: 1))
+  with_server(
+    "the same, with time standing still",
+    open,
+    link => goals_crossed_later(edit link, step: 0),
+  )
 }
 
 // Keeps time, and collects the answers that come in meanwhile, by tag.
-type Ticker { now: Int, answers: Map<Text, Text> = Map() }
+type Ticker { now: Int, step: Int = 1, answers: Map<Text, Text> = Map() }
 
 fn Ticker.tick(edit self, edit link: Connection) {
   link.flush()
   _ = tasks.sleep(100ms)
-  @now += 1
+  @now += @step
   link.send("t TICK {@now}\n")
   loop {
     line = receive(edit link)
@@ -98,4 +106,70 @@ fn shut_in_while_setting_off(edit link: Connection) {
 
   answer = ask_for_tour(edit link, "8,0:10 100,99", is_h_held: false)
   if answer != "ERR no_path" { panic("a's goal is shut in") }
+}
+
+// ## Short errands on a busy floor
+
+// 200 robots drive twice around rings of their own, which leave the middle of the floor free.
+fn fill_floor(edit link: Connection) {
+  for i in 0..200 { call(edit link, "PARK r{i} {i},{i}") }
+
+  for i in 0..200 {
+    j = side - 1 - i
+    book(edit link, "r{i} {"{j},{i}:5 {j},{j}:5 {i},{j}:5 {i},{i}:5 ".repeat(2)}{i},{i}")
+  }
+
+  call(edit link, "TICK 100")
+}
+
+// Asks for all the trips without waiting, and returns their answers in the same order.
+fn ask_at_once(
+  edit link: Connection,
+  trips: [Text],
+  take ticker: Ticker,
+  limit: Duration,
+) -> List<Text> {
+  start = Clock.monotonic()
+  for i, trip in trips { link.send("{i} TRIP {trip}\n") }
+
+  while ticker.answers.size < trips.size {
+    if Clock.monotonic() - start > limit {
+      panic("only {ticker.answers.size} of {trips.size} trips were answered in {limit}")
+    }
+
+    ticker.tick(edit link)
+  }
+
+  Console.print("{trips.size} trips were answered in {Clock.monotonic() - start}")
+  List.filled_by(trips.size, i => ticker.answers["{i}"])
+}
+
+fn trip_of(answer: Str) -> Trip {
+  words = answer.cut_text(" STOPS ").0.words().list()
+  ["TRIP", _, depart, ..] = words else panic("no trip: {answer}")
+  Trip { depart: number(depart), cells: words[3..].map(cell => "{cell}") }
+}
+
+// Each errand's goal is due to be crossed at tick 3001.
+fn goals_crossed_later(edit link: Connection, step: Int) {
+  fill_floor(edit link)
+  var trips = List<Text>()
+  for k in 0..24 {
+    y = 210 + 4 * k
+    call(edit link, "PARK a{k} 250,{y}")
+    call(edit link, "PARK b{k} 260,{y}")
+    book(edit link, "b{k} 262,{y} 3000")
+    trips.push("a{k} {"254,{y}:5 250,{y + 2}:5 ".repeat(4)}261,{y}")
+  }
+
+  call(edit link, "PARK z 300,300")
+  trips.push("z 301,300")
+  granted =
+    ask_at_once(edit link, trips, Ticker { now: 100, step }, 10s).map(answer => trip_of(answer))
+  for errand in granted[..24] {
+    if errand.depart + errand.cells.size - 1 != 3002 { panic("an errand arrives late") }
+
+    // It waits beside its goal, and not at a stop, so it isn't put off.
+    if errand.depart > 1000 { panic("an errand departs late") }
+  }
 }
