@@ -1,8 +1,9 @@
 // Has the built server search on the largest floor while a tick goes by every 100 ms. run.stet runs
 // these one after another, so that no other script takes their cores.
+import random
 import tasks
 import server/listener { Connection }
-import ./controller { Trip, call, draw, number, receive, shelves, side, with_server }
+import ./controller { Trip, ask_in_time, call, check_for_collisions, draw, max_robots, number, receive, shelves, side, with_server }
 
 pub fn run() {
   with_server("a shut-in goal and a held robot", shelves(), shut_in_while_held)
@@ -10,6 +11,12 @@ pub fn run() {
   with_server("a shut-in goal and robots that set off", shelves(), shut_in_while_setting_off)
 
   open = draw((_, _) => true)
+  for seed in 0..3 {
+    drawing = yards(seed)
+    with_server("errands in yards", drawing, link => errands_in_yards(edit link, drawing, seed))
+  }
+
+  with_server("errands anywhere", open, errands_anywhere)
   with_server("a busy floor", open, link => goals_crossed_later(edit link, step: 1))
   with_server(
     "the same, with time standing still",
@@ -172,4 +179,53 @@ fn goals_crossed_later(edit link: Connection, step: Int) {
     // It waits beside its goal, and not at a stop, so it isn't put off.
     if errand.depart > 1000 { panic("an errand departs late") }
   }
+}
+
+// ## Random errands on a busy floor
+
+// The middle of the floor has 25 yards of 8 by 8, with walls at random, and lanes between them.
+fn yards(seed: Int) -> Text {
+  var rng = random.new(seed)
+  is_wall = List.filled_by(side * side, _ => rng.below(4) == 0)
+  draw((x, y) => not (is_in_yard(x) and is_in_yard(y) and is_wall[y * side + x]))
+}
+
+fn is_in_yard(coordinate: Int) -> Bool { 210 <= coordinate < 310 and (coordinate - 210) % 20 < 8 }
+
+// In each yard, one robot has a trip that takes thousands of ticks, and then another asks for a
+// short errand. So that may have to wait for its goal, for a stop, for a gap between walls, or for
+// nothing, and it may have no path at all.
+fn errands_in_yards(edit link: Connection, drawing: Str, seed: Int) {
+  fill_floor(edit link)
+  rows = drawing.lines()
+  var rng = random.new(seed), trips = List<Text>()
+  for k in 0..25 {
+    yard = List.filled_by(64, i => (210 + k % 5 * 20 + i % 8, 210 + k / 5 * 20 + i / 8))
+    cells = rng.sample(yard.filter(((x, y)) => rows[y][x] == '.'), 12).map(((x, y)) => "{x},{y}")
+    call(edit link, "PARK a{k} {cells[0]}")
+    call(edit link, "PARK b{k} {cells[1]}")
+
+    holds = List.filled_by(3, _ => "{cells[3 + rng.below(9)]}:{rng.below(1000)} ").join("")
+    _ = ask_in_time(edit link, "TRIP b{k} {holds}{cells[2]} {rng.below(1000)}")
+    trips.push("a{k} {cells[3..11].map(stop => "{stop}:5 ").join("")}{cells[11]}")
+  }
+
+  answers = ask_at_once(edit link, trips, Ticker { now: 100 }, 10s)
+  if not answers.all(answer => answer.starts_with("TRIP ") or answer == "ERR no_path") {
+    panic("an errand was refused, though it may have a path")
+  }
+}
+
+// Every robot asks for eight stops and a goal, anywhere on the open floor.
+fn errands_anywhere(edit link: Connection) {
+  var rng = random.new(1), trips = List<Text>()
+  cells = rng.sample(List.filled_by(side * side, i => "{i % side},{i / side}"), 10 * max_robots)
+  for i in 0..max_robots {
+    own = cells[10 * i..10 * i + 10]
+    call(edit link, "PARK r{i} {own[0]}")
+    trips.push("r{i} {own[1..9].map(stop => "{stop}:5 ").join("")}{own[9]}")
+  }
+
+  answers = ask_at_once(edit link, trips, Ticker { now: 0 }, 60s)
+  check_for_collisions(answers.map(answer => trip_of(answer)))
 }
