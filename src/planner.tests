@@ -80,10 +80,10 @@ test "a cell that another robot will keep can be a stop until then, but not a go
   expect errand(fleet, "1,0:2", "0,0") == "1 0,0 1,0 1,0 1,0 0,0 [2]"
   expect errand(fleet, "1,0:3", "0,0") is none
 
-  table = Timetable(fleet, "ann", 1)
-  expect not needs_taken_cell(table, fleet.floor, stops_at("1,0:3"), cell_at("0,0"))
-  expect needs_taken_cell(table, fleet.floor, stops_at(each("1,0:4", "2,0:0")), cell_at("0,0"))
-  expect needs_taken_cell(table, fleet.floor, [], cell_at(each("1,0", "2,0")))
+  var table = Timetable(fleet, "ann", 1)
+  expect not needs_taken_cell(edit table, stops_at("1,0:3"), cell_at("0,0"))
+  expect needs_taken_cell(edit table, stops_at(each("1,0:4", "2,0:0")), cell_at("0,0"))
+  expect needs_taken_cell(edit table, [], cell_at(each("1,0", "2,0")))
 }
 
 test "the 10,000 ticks cover the stays" {

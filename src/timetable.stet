@@ -1,6 +1,6 @@
 // Turns the reserved routes around, to say for each cell when it's free.
 import ./fleet { Fleet }
-import ./floor { Cell }
+import ./floor { Cell, Floor }
 import ./route { Route, Tick }
 
 pub const end_of_time = Int.max_value()
@@ -15,32 +15,40 @@ data Stay { robot: RobotNumber, first: Int, last: Int }
 // after.
 pub data Gap { cell: Cell, first: Int, last: Int, left_by: RobotNumber?, taken_by: RobotNumber? }
 
-// The gaps are in order of cell, and then of time. Those of the cell whose index is i begin at
-// `starts[i]`, and end where the next cell's begin.
-pub type Timetable { pub readonly gaps: List<Gap>, starts: List<Size> }
+// A stay, and the one that was listed before it for the same cell.
+data Link { stay: Stay, previous: u32? }
 
-// Lists the gaps that all the other robots leave for `robot`, from tick `since` on.
+// A cell's gaps are worked out when it's first asked about, since most searches come near few
+// cells.
+pub type Timetable {
+  pub readonly floor: Frozen<Floor>,
+  since: Tick,
+  links: List<Link>,
+  last_links: List<u32?>,             // by cell
+  pub readonly gaps: List<Gap> = [],  // Each cell's are together, in order of time.
+  ranges: List<(u32, u32)?>,          // Where each cell's gaps begin and end, once they're known.
+}
+
+// Has the gaps that all the other robots leave for `robot`, from tick `since` on.
 pub fn Timetable.new(fleet: Fleet, robot: Str, since: Tick) -> Timetable {
-  var stays = List.filled(fleet.floor.cell_count(), List<Stay>())
+  ground = fleet.floor
+  var links = List<Link>(), last_links: List<u32?> = List.filled(ground.cell_count(), none)
   for number, name in fleet.routes.keys() {
     if name == robot { continue }
     each_stay(fleet.routes[name], RobotNumber(number), fleet.now, (cell, stay) => {
-      if stay.last >= since { stays[fleet.floor.index_of(cell)].push(stay) }
+      if stay.last < since { return }
+      previous = replace(edit last_links[ground.index_of(cell)], u32(links.size))
+      links.push(Link { stay, previous })
     })
   }
 
-  var gaps = List<Gap>(), starts: List<Size> = [0]
-  for index, edit cell_stays in stays {
-    cell = fleet.floor.cell_at(index)
-    if fleet.floor.is_open(cell) {
-      cell_stays.sort_by(stay => stay.first)
-      add_gaps(edit gaps, cell, cell_stays, since)
-    }
-
-    starts.push(gaps.size)
+  Timetable {
+    floor: ground,
+    since,
+    links,
+    last_links,
+    ranges: List.filled(ground.cell_count(), none),
   }
-
-  Timetable { gaps, starts }
 }
 
 fn each_stay(trip: Route, robot: RobotNumber, now: Tick, visit: fn(Cell, Stay)) {
@@ -78,14 +86,32 @@ fn add_gaps(edit gaps: List<Gap>, cell: Cell, stays: [Stay], since: Tick) {
   gaps.push(Gap { cell, first, last: end_of_time, left_by, taken_by: none })
 }
 
-// Returns the range of `gaps` that belongs to a cell, leaving out those that end before `tick`.
-pub fn Timetable.gaps_from(self, cell_index: Int, tick: Int) -> (Int, Int) {
-  (start, end) = (@starts[cell_index], @starts[cell_index + 1])
-  (start + @gaps[start..end].partition_point(gap => gap.last < tick), end)
+fn Timetable.stays_in(self, cell: Cell) -> List<Stay> {
+  var stays = List<Stay>(), next = @last_links[@floor.index_of(cell)]
+  while next is some(at) {
+    stays.push(@links[at].stay)
+    next = @links[at].previous
+  }
+
+  stays.sort_by(stay => stay.first)
+  stays
 }
 
-pub fn Timetable.gaps_of(self, cell_index: Int) -> [Gap] {
-  @gaps[@starts[cell_index]..@starts[cell_index + 1]]
+// Returns the range of `gaps` that belongs to a cell.
+pub fn Timetable.gaps_of(edit self, cell: Cell) -> (Int, Int) {
+  index = @floor.index_of(cell)
+  if @ranges[index] is some((first, end)) { return (first, end) }
+
+  start = @gaps.size
+  if @floor.is_open(cell) { add_gaps(edit @gaps, cell, @stays_in(cell), @since) }
+  @ranges[index] = (u32(start), u32(@gaps.size))
+  (start, @gaps.size)
+}
+
+// The same, leaving out those that end before `tick`.
+pub fn Timetable.gaps_from(edit self, cell: Cell, tick: Int) -> (Int, Int) {
+  (start, end) = @gaps_of(cell)
+  (start + @gaps[start..end].partition_point(gap => gap.last < tick), end)
 }
 
 // Whether a move that ends at `arrival` would cross a robot that's making the opposite move.

@@ -10,6 +10,14 @@ fn with_anns_trip(now: Tick) -> Fleet {
   fleet
 }
 
+// Bob's timetable, once it has been asked about each cell in turn.
+fn whole_table(now: Tick) -> Timetable {
+  var table = Timetable(with_anns_trip(now), "bob", now + 1)
+  for x in 0..6 { _ = table.gaps_of(cell_at("{x},0")) }
+
+  table
+}
+
 fn describe(table: Timetable) -> Text {
   table.gaps
     .map(gap => {
@@ -20,24 +28,31 @@ fn describe(table: Timetable) -> Text {
 }
 
 test "a cell is free between other robots' stays, unless one is parked there" {
-  table = Timetable(with_anns_trip(0), "bob", 1)
+  table = whole_table(0)
   expect describe(table) == "1:1..2 1:5.. 2:1..4 2:6.. 3:1..5 5:1.."
 }
 
 test "a robot's first cell is free once its trip has started" {
-  table = Timetable(with_anns_trip(2), "bob", 3)
+  table = whole_table(2)
   expect describe(table) == "0:3.. 1:5.. 2:3..4 2:6.. 3:3..5 5:3.."
 }
 
 test "gaps that have ended are passed over" {
-  table = Timetable(with_anns_trip(0), "bob", 1)
-  expect table.gaps_from(2, 4) == (2, 4)
-  expect table.gaps_from(2, 5) == (3, 4)
-  expect table.gaps_from(4, 1) == (5, 5)
+  var table = whole_table(0)
+  expect table.gaps_from(cell_at("2,0"), 4) == (2, 4)
+  expect table.gaps_from(cell_at("2,0"), 5) == (3, 4)
+  expect table.gaps_from(cell_at("4,0"), 1) == (5, 5)
+}
+
+test "only the cells that are asked about are worked out, and each just once" {
+  var table = Timetable(with_anns_trip(0), "bob", 1)
+  for _ in 0..2 { expect table.gaps_of(cell_at("2,0")) == (0, 2) }
+
+  expect describe(table) == "2:1..4 2:6.."
 }
 
 test "moving into the cell that a robot leaves for yours is a swap" {
-  gaps = Timetable(with_anns_trip(0), "bob", 1).gaps
+  gaps = whole_table(0).gaps
   expect is_swap(gaps[2], gaps[1], 5)
   expect not is_swap(gaps[2], gaps[0], 2)
 }

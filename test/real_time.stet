@@ -3,7 +3,10 @@
 import random
 import tasks
 import server/listener { Connection }
-import ./controller { Trip, ask_in_time, call, check_for_collisions, draw, max_robots, number, receive, shelves, side, with_server }
+import ./controller {
+  Trip, ask_in_time, call, check_for_collisions, draw, max_robots, number, receive, shelves, side,
+  with_server,
+}
 
 pub fn run() {
   with_server("a shut-in goal and a held robot", shelves(), shut_in_while_held)
