@@ -1,68 +1,190 @@
 // Finds the route that arrives soonest, by an A* search through space and time.
 //
 // At each tick a robot may move or wait. It can wait in a cell for as long as the cell's gap lasts,
-// so only its earliest arrival in each gap matters. The search visits a gap at most once on each
-// leg of the trip, and that bounds its work however long the waits are.
+// so only its earliest arrival in each gap matters. That bounds the work however long the waits
+// are.
 //
-// Leg i heads for stop i, and the last leg for the goal. They're all searched together, since the
-// first chance at a stop may lead nowhere.
+// Leg i heads for stop i, and the last leg for the goal. They're all kept open, since the first
+// chance at a stop may lead nowhere. But a leg is searched further only while that could end the
+// trip sooner, going by when the stops and the goal are free. Otherwise a robot that has to wait
+// for one of those would search all of the floor that it could reach meanwhile, on every leg.
 //
 // It only proposes a route. `Fleet.grant` decides whether that's safe.
 import ./fleet { Fleet }
 import ./floor { Cell }
 import ./route { Route, Stop, Tick, max_trip_ticks }
-import ./timetable { Gap, Timetable, end_of_time }
+import ./timetable { Timetable, end_of_time }
 
-// Where a leg ends, and the fewest ticks that the trip can take from there, stays included.
-data Leg { end: Cell, ticks_after: Int }
+// A gap, on one leg of the trip.
+data Place { gap: Int, leg: Int }
 
-// A place is a gap on a leg, and is numbered `gap * leg_count + leg`. This is the soonest known way
-// into one, and the place that it comes from.
-data Entry { tick: Int = end_of_time, from: Int? = none }
+// The soonest known way into a place, and the number of the place that it comes from.
+data Entry { tick: Int = end_of_time, from: u32? = none }
 
-// A place to go on from. No route through it can end the trip before `estimate`.
-data Candidate { place: Int, tick: Int, estimate: Int }
+// A gap to go on from. No route through it can reach the end of its leg before `estimate`.
+data Candidate { gap: Int, tick: Int, estimate: Int }
 
 // Among equals, the one that has got further goes first, so an open floor isn't flooded.
 fn is_more_promising(a: Candidate, b: Candidate) -> Bool {
   a.estimate < b.estimate or (a.estimate == b.estimate and a.tick > b.tick)
 }
 
-fn legs_of(stops: [Stop], goal: Cell) -> List<Leg> {
-  var legs: List<Leg> = [Leg { end: goal, ticks_after: 0 }]
-  for stop in stops.reversed() {
-    legs.insert(0, Leg { end: stop.cell, ticks_after: stop.stay + legs[0].ticks_from(stop.cell) })
+// It ends with its stop's stay, in one of the gaps from `first_gap` up to `end_gap`.
+type Leg { stop: Stop, first_gap: Int, end_gap: Int, candidates: Heap<Candidate> = Heap() }
+
+type Frontier { legs: List<Leg>, entries: List<Entry> = [] }
+
+// The goal is like a stop with no stay, for which only its last gap will do.
+fn Frontier.new(edit table: Timetable, stops: [Stop], goal: Cell) -> Frontier {
+  var legs = List<Leg>()
+  for stop in stops {
+    (first_gap, end_gap) = table.gaps_of(stop.cell)
+    legs.push(Leg { stop, first_gap, end_gap })
   }
 
-  legs
+  (_, end_gap) = table.gaps_of(goal)
+  legs.push(Leg { stop: Stop { cell: goal, stay: 0 }, first_gap: end_gap - 1, end_gap })
+  Frontier { legs }
 }
 
-// The fewest ticks that the rest of the trip can take, for a robot that's on this leg.
-fn Leg.ticks_from(self, cell: Cell) -> Int { floor.distance(cell, @end) + @ticks_after }
+fn Frontier.number_of(self, place: Place) -> Int { place.gap * @legs.size + place.leg }
 
-type Frontier { leg_count: Int, entries: List<Entry> = [], candidates: Heap<Candidate> = Heap() }
+fn Frontier.entry(self, place: Place) -> Entry { @entries.get(@number_of(place)) else Entry {} }
 
-// Keeps a way into a place, if it's the soonest so far.
-fn Frontier.offer(edit self, place: Int, entry: Entry, ticks_left: Int) {
-  @entries.grow_to((place / @leg_count + 1) * @leg_count, Entry {})
-  if entry.tick >= @entries[place].tick { return }
-  @entries[place] = entry
-  candidate = Candidate { place, tick: entry.tick, estimate: entry.tick + ticks_left }
-  @candidates.push(candidate, is_more_promising)
+fn Frontier.last_place(self) -> Place {
+  Place { gap: @legs[@legs.size - 1].first_gap, leg: @legs.size - 1 }
 }
 
-// Whether there's now a sooner way into the candidate's gap, or one that's as soon and on a later
-// leg. Without the second test, each leg would search a crowded floor all over again.
-fn Frontier.has_better_than(self, candidate: Candidate) -> Bool {
-  for later in candidate.place + 1..(candidate.place / @leg_count + 1) * @leg_count {
-    if @entries[later].tick <= candidate.tick { return true }
+// Whether a later leg has been in the gap by this tick. If so, this one has nothing to gain there.
+fn Frontier.is_overtaken(self, place: Place, tick: Int) -> Bool {
+  any leg in place.leg + 1..@legs.size { @entry(Place { ..place, leg }).tick <= tick }
+}
+
+// Keeps a way into a place, if it's the soonest so far. Returns whether that ends the place's leg.
+fn Frontier.offer(edit self, table: Timetable, place: Place, entry: Entry) -> Bool {
+  if entry.tick >= @entry(place).tick { return false }
+  @entries.grow_to(table.gaps.size * @legs.size, Entry {})
+  @entries[@number_of(place)] = entry
+
+  (gap, stop) = (table.gaps[place.gap], @legs[place.leg].stop)
+  estimate = entry.tick + floor.distance(gap.cell, stop.cell)
+  candidate = Candidate { gap: place.gap, tick: entry.tick, estimate }
+  @legs[place.leg].candidates.push(candidate, is_more_promising)
+
+  // Serving a stop begins the next leg. The robot may also pass through, and come back later.
+  if place.leg == @legs.size - 1 { return place == @last_place() }
+  if gap.cell != stop.cell or entry.tick + stop.stay > gap.last { return false }
+  served = Entry { tick: entry.tick + stop.stay, from: u32(@number_of(place)) }
+  _ = @offer(table, Place { ..place, leg: place.leg + 1 }, served)
+  true
+}
+
+// The soonest that the trip could end by searching more of this leg, if no robot were in the way
+// between the stops. It leaves out chances at a stop that have been had already.
+fn Frontier.prospect(self, table: Timetable, from_leg: Int) -> Int? {
+  var tick = (try @legs[from_leg].candidates.peek()).estimate
+  for leg in from_leg..@legs.size {
+    if leg > from_leg {
+      tick += floor.distance(@legs[leg - 1].stop.cell, @legs[leg].stop.cell)
+    }
+
+    tick = try @soonest_new_end(table, leg, tick)
   }
 
-  @entries[candidate.place].tick < candidate.tick
+  tick
 }
 
-// Whether other robots leave no time for one of the stays, or one of them keeps the goal. That's
-// the usual reason for `no_path`, and the search would go through every leg before it found out.
+// The soonest that a leg could end, for a robot that can't be at its stop before `tick`.
+fn Frontier.soonest_new_end(self, table: Timetable, leg: Int, tick: Int) -> Int? {
+  Leg { stop, first_gap, end_gap, .. } = @legs[leg]
+  over = table.gaps[first_gap..end_gap].partition_point(gap => gap.last < tick)
+  for gap in first_gap + over..end_gap {
+    end = max(tick, table.gaps[gap].first) + stop.stay
+    if end <= table.gaps[gap].last and not @is_overtaken(Place { gap, leg }, end) { return end }
+  }
+
+  none
+}
+
+// The leg with the best prospect, if that's sooner than `bound`. Of equals, it's the latest.
+fn Frontier.best_leg(self, table: Timetable, bound: Int) -> Int? {
+  var best: Int? = none, soonest = bound
+  for leg in reverse 0..@legs.size {
+    if @prospect(table, leg) is some(tick) and tick < soonest { (best, soonest) = (leg, tick) }
+  }
+
+  best
+}
+
+// Goes on from a leg's best candidates, until the prospects may have changed.
+fn Frontier.advance(edit self, edit table: Timetable, leg: Int) {
+  estimate = @legs[leg].candidates.peek()?.estimate
+  while @legs[leg].candidates.pop(is_more_promising) is some(best) {
+    has_ended_leg = @go_on_from(edit table, Place { gap: best.gap, leg }, best.tick)
+    if has_ended_leg or @legs[leg].candidates.peek()?.estimate != estimate { return }
+  }
+}
+
+// Offers each move from a place that was entered at `since`. Returns whether one ends its leg.
+fn Frontier.go_on_from(edit self, edit table: Timetable, place: Place, since: Int) -> Bool {
+  if @entry(place).tick < since or @is_overtaken(place, since) { return false }
+
+  here = table.gaps[place.gap]
+  var has_ended_leg = false
+  for neighbor in table.floor.neighbors(here.cell) {
+    (first, end) = table.gaps_from(neighbor, since + 1)
+    for gap in first..end {
+      next = table.gaps[gap]
+      tick = max(since + 1, next.first)
+      if tick - 1 > here.last { break }  // The robot can't wait here for that long.
+      if timetable.is_swap(here, next, tick) { continue }
+      moved = Entry { tick, from: u32(@number_of(place)) }
+      if @offer(table, Place { ..place, gap }, moved) { has_ended_leg = true }
+    }
+  }
+
+  has_ended_leg
+}
+
+// Searches from `origin` at `start`. Returns the soonest arrival, if there's one by `deadline`.
+fn Frontier.search(
+  edit self,
+  edit table: Timetable,
+  origin: Cell,
+  start: Int,
+  deadline: Int,
+) -> Int? {
+  (gap, _) = table.gaps_from(origin, start)
+  _ = @offer(table, Place { gap, leg: 0 }, Entry { tick: start })
+  loop {
+    arrival = @entry(@last_place()).tick
+    leg = @best_leg(table, min(arrival, deadline + 1)) else {
+      return if arrival <= deadline { arrival } else { none }
+    }
+
+    @advance(edit table, leg)
+  }
+}
+
+// Spells out the way to the goal, with a cell for each tick. A wait before the first move isn't
+// part of the route, which departs later instead, so the trip can be given back for longer.
+fn Frontier.trace_back(self, table: Timetable) -> Route {
+  var entry = @entry(@last_place()), first_wait = 0
+  var cells: List<Cell> = [table.gaps[@last_place().gap].cell]
+  while entry.from is some(previous) {
+    cell = table.gaps[previous / @legs.size].cell
+    ticks = entry.tick - @entries[previous].tick
+    if cell != cells.last() { first_wait = ticks - 1 }  // The first move is the last to be traced.
+    cells.grow_by(ticks, cell)
+    entry = @entries[previous]
+  }
+
+  cells.truncate(cells.size - first_wait)
+  cells.reverse()
+  Route(entry.tick + first_wait, cells)
+}
+
+// Whether other robots leave no time for one of the stays, or one of them keeps the goal.
 fn needs_taken_cell(edit table: Timetable, stops: [Stop], goal: Cell) -> Bool {
   for stop in stops {
     (first, end) = table.gaps_of(stop.cell)
@@ -78,64 +200,15 @@ fn needs_taken_cell(edit table: Timetable, stops: [Stop], goal: Cell) -> Bool {
 pub fn plan(fleet: Fleet, robot: Str, stops: [Stop], goal: Cell, earliest: Tick) -> Route? {
   require fleet.routes.has(robot), not fleet.has_trip(robot), earliest > fleet.now
 
-  ground = fleet.floor
   var table = Timetable(fleet, robot, earliest)
   if needs_taken_cell(edit table, stops, goal) { return none }
 
-  legs = legs_of(stops, goal)
-  origin = fleet.routes[robot].goal()
-  (start, _) = table.gaps_from(origin, earliest)
-
-  var frontier = Frontier { leg_count: legs.size }
-  frontier.offer(start * legs.size, Entry { tick: earliest }, legs[0].ticks_from(origin))
-
-  while frontier.candidates.pop(is_more_promising) is some(best)
-      and best.estimate <= earliest + max_trip_ticks {
-    if frontier.has_better_than(best) { continue }
-    (leg, here) = (best.place % legs.size, table.gaps[best.place / legs.size])
-    if leg == stops.size and here.cell == goal and here.last == end_of_time {
-      path = trace_back(table.gaps, frontier, best.place)
-      return path.with_stops(stops) else panic("the path serves every stop")
-    }
-
-    // Serving a stop begins the next leg. The robot may also pass through, and come back later.
-    if stops.get(leg) is some(stop)
-        and here.cell == stop.cell
-        and best.tick + stop.stay <= here.last {
-      served = Entry { tick: best.tick + stop.stay, from: best.place }
-      frontier.offer(best.place + 1, served, legs[leg + 1].ticks_from(here.cell))
-    }
-
-    for neighbor in ground.neighbors(here.cell) {
-      (first, end) = table.gaps_from(neighbor, best.tick + 1)
-      for gap in first..end {
-        next = table.gaps[gap]
-        tick = max(best.tick + 1, next.first)
-        if tick - 1 > here.last { break }  // The robot can't wait here for that long.
-        if timetable.is_swap(here, next, tick) { continue }
-        moved = Entry { tick, from: best.place }
-        frontier.offer(gap * legs.size + leg, moved, legs[leg].ticks_from(neighbor))
-      }
-    }
-  }
-
-  none
-}
-
-// Spells out the way into a place, with a cell for each tick. A wait before the first move isn't
-// part of the route, which departs later instead, so the trip can be given back for longer.
-fn trace_back(gaps: [Gap], frontier: Frontier, last_place: Int) -> Route {
-  Frontier { entries, leg_count, .. } = frontier
-  var place = last_place, cells: List<Cell> = [gaps[last_place / leg_count].cell], first_wait = 0
-  while entries[place].from is some(previous) {
-    cell = gaps[previous / leg_count].cell
-    ticks = entries[place].tick - entries[previous].tick
-    if cell != cells.last() { first_wait = ticks - 1 }  // The first move is the last to be traced.
-    cells.grow_by(ticks, cell)
-    place = previous
-  }
-
-  cells.truncate(cells.size - first_wait)
-  cells.reverse()
-  Route(entries[place].tick + first_wait, cells)
+  var frontier = Frontier(edit table, stops, goal)
+  _ = try frontier.search(
+    edit table,
+    fleet.routes[robot].goal(),
+    earliest,
+    earliest + max_trip_ticks,
+  )
+  frontier.trace_back(table).with_stops(stops) else panic("the path serves every stop")
 }

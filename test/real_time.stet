@@ -78,7 +78,11 @@ fn ask_for_tour(edit link: Connection, ending: Str, is_h_held: Bool) -> Text {
 
     if is_h_held { link.send("d DELAY h 1\n") }
     ticker.tick(edit link)
-    if is_h_held and not ticker.answers["d"].starts_with("TRIP h ") { panic("h wasn't held") }
+    if is_h_held and not ticker.answers["d"].starts_with("TRIP h ") {
+      // Once a has booked the station right after h, there's no room for another delay.
+      is_booked = ticker.answers.get("a") is some(answer) and answer.starts_with("TRIP a ")
+      if not is_booked or ticker.answers["d"] != "ERR reserved" { panic("h wasn't held") }
+    }
   }
 
   if not ticker.answers["b"].ends_with(" 0,30 1,30") { panic("b didn't get its trip") }
