@@ -50,15 +50,11 @@ pub fn Floor.cell_count(self) -> Size { @open.size }
 // Numbers the grid's cells from 0, row by row.
 pub fn Floor.index_of(self, cell: Cell) -> Int { Int(cell.y) * @width + cell.x }
 
-pub fn Floor.cell_at(self, index: Int) -> Cell {
-  Cell { x: u16(index % @width), y: u16(index / @width) }
-}
-
-// The open cells that share an edge with this one.
+// The grid's cells that share an edge with this one, whether they're open or not.
 pub fn Floor.neighbors(self, cell: Cell) -> List<Cell> {
   [(1, 0), (0, 1), (-1, 0), (0, -1)].filter_map(((right, down)) => {
     next = Cell { x: try u16.of(right + cell.x), y: try u16.of(down + cell.y) }
-    if @is_open(next) { next } else { none }
+    if next.x < @width and next.y < @height { next } else { none }
   })
 }
 
@@ -68,4 +64,27 @@ pub fn is_step(from: Cell, to: Cell) -> Bool { distance(from, to) <= 1 }
 // The number of moves between two cells if nothing is in the way.
 pub fn distance(from: Cell, to: Cell) -> Int {
   (Int(from.x) - to.x).abs() + (Int(from.y) - to.y).abs()
+}
+
+// A rectangle, with its edges. It may reach beyond the grid.
+pub data Area { left: Int, top: Int, right: Int, bottom: Int }
+
+// The smallest area that has each of the cells at least `margin` from its edges.
+pub fn Area.around(cells: [Cell], margin: Int) -> Area {
+  var area = Area { left: max_side, top: max_side, right: 0, bottom: 0 }
+  for Cell { x, y } in cells {
+    area = Area {
+      left: min(area.left, x - margin),
+      top: min(area.top, y - margin),
+      right: max(area.right, x + margin),
+      bottom: max(area.bottom, y + margin),
+    }
+  }
+
+  area
+}
+
+// Whether the cell is in the area, or in a border of this width around it.
+pub fn Area.has(self, cell: Cell, border: Int = 0) -> Bool {
+  @left - border <= cell.x <= @right + border and @top - border <= cell.y <= @bottom + border
 }

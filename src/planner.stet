@@ -11,9 +11,12 @@
 //
 // It only proposes a route. `Fleet.grant` decides whether that's safe.
 import ./fleet { Fleet }
-import ./floor { Cell }
+import ./floor { Area, Cell }
 import ./route { Route, Stop, Tick, max_trip_ticks }
 import ./timetable { Timetable, end_of_time }
+
+// How far from the trip's own cells a search looks at first. This changes only how long it takes.
+const first_margin = 16
 
 // A gap, on one leg of the trip.
 data Place { gap: Int, leg: Int }
@@ -184,6 +187,26 @@ fn Frontier.trace_back(self, table: Timetable) -> Route {
   Route(entry.tick + first_wait, cells)
 }
 
+// A robot that has to wait for a way through could go a long way meanwhile. So this looks only
+// nearby, and then further afield for as long as the best path is one that leaves that area.
+fn soonest_path(
+  edit table: Timetable,
+  origin: Cell,
+  stops: [Stop],
+  goal: Cell,
+  start: Int,
+  deadline: Int,
+  margin: Int,
+) -> Route? {
+  area = Area.around([origin, goal] + stops.map(stop => stop.cell), margin)
+  table.focus_on(area)
+  var frontier = Frontier(edit table, stops, goal)
+  _ = try frontier.search(edit table, origin, start, deadline)
+  path = frontier.trace_back(table)
+  if path.cells.all(cell => area.has(cell)) { return path }
+  soonest_path(edit table, origin, stops, goal, start, deadline, 4 * (margin + 1))
+}
+
 // Whether other robots leave no time for one of the stays, or one of them keeps the goal.
 fn needs_taken_cell(edit table: Timetable, stops: [Stop], goal: Cell) -> Bool {
   for stop in stops {
@@ -197,18 +220,21 @@ fn needs_taken_cell(edit table: Timetable, stops: [Stop], goal: Cell) -> Bool {
 
 // Plans for a parked robot, which may depart at `earliest` or later. It serves the stops in order,
 // and then stays at `goal`.
-pub fn plan(fleet: Fleet, robot: Str, stops: [Stop], goal: Cell, earliest: Tick) -> Route? {
+pub fn plan(
+  fleet: Fleet,
+  robot: Str,
+  stops: [Stop],
+  goal: Cell,
+  earliest: Tick,
+  margin: Size = first_margin,
+) -> Route? {
   require fleet.routes.has(robot), not fleet.has_trip(robot), earliest > fleet.now
 
   var table = Timetable(fleet, robot, earliest)
   if needs_taken_cell(edit table, stops, goal) { return none }
 
-  var frontier = Frontier(edit table, stops, goal)
-  _ = try frontier.search(
-    edit table,
-    fleet.routes[robot].goal(),
-    earliest,
-    earliest + max_trip_ticks,
-  )
-  frontier.trace_back(table).with_stops(stops) else panic("the path serves every stop")
+  origin = fleet.routes[robot].goal()
+  path =
+    try soonest_path(edit table, origin, stops, goal, earliest, earliest + max_trip_ticks, margin)
+  path.with_stops(stops) else panic("the path serves every stop")
 }

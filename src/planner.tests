@@ -16,6 +16,14 @@ test "a route goes around shelves and parked robots" {
   expect plan(fleet, "ann", [], cell_at("1,0"), 1) is none
 }
 
+test "a route is found however far out of its way it has to go, unless that's blocked too" {
+  var fleet = fleet_on(".#.\n".repeat(100) + "...", "0,0")
+  expect plan(fleet, "ann", [], cell_at("2,0"), 1)?.arrival() == 203
+
+  fleet.park("bob", cell_at("1,100"))
+  expect plan(fleet, "ann", [], cell_at("2,0"), 1) is none
+}
+
 test "a robot that's at its goal already doesn't move" {
   expect plan(fleet_on("..", "0,0"), "ann", [], cell_at("0,0"), 3) == trip(3, "0,0")
 }
@@ -95,6 +103,7 @@ test "the 10,000 ticks cover the stays" {
 
 test "on crowded floors, plans can be granted, and are as soon as the plain search's" (seed: u32) {
   most_stops = each(0, 3, 8)
+  margin: Size = each(0, first_margin)  // On so small a floor, only 0 leaves any of it out.
   var rng = random.new(seed)
   rows = List.filled_by(3, _ => List.filled_by(5, _ => if rng.below(6) == 0 { "#" } else { "." }))
   var fleet = Fleet(floor.parse(rows.map(row => row.join("")).join("\n")))
@@ -115,7 +124,7 @@ test "on crowded floors, plans can be granted, and are as soon as the plain sear
 
     goal = cells[rng.below(cells.size)]
     earliest = fleet.now + 1 + rng.below(3)
-    found = plan(fleet, robot, stops, goal, earliest)
+    found = plan(fleet, robot, stops, goal, earliest, margin)
     expect found?.arrival() == soonest_arrival(fleet, robot, cells, stops, goal, earliest)
     if found is some(proposal) {
       expect proposal.goal() == goal and proposal.depart >= earliest and proposal.serves(stops)

@@ -1,6 +1,6 @@
 // Turns the reserved routes around, to say for each cell when it's free.
 import ./fleet { Fleet }
-import ./floor { Cell, Floor }
+import ./floor { Area, Cell, Floor }
 import ./route { Route, Tick }
 
 pub const end_of_time = Int.max_value()
@@ -24,7 +24,8 @@ pub type Timetable {
   pub readonly floor: Frozen<Floor>,
   since: Tick,
   links: List<Link>,
-  last_links: List<u32?>,             // by cell
+  last_links: List<u32?>,  // by cell
+  focus: Area? = none,
   pub readonly gaps: List<Gap> = [],  // Each cell's are together, in order of time.
   ranges: List<(u32, u32)?>,          // Where each cell's gaps begin and end, once they're known.
 }
@@ -97,13 +98,26 @@ fn Timetable.stays_in(self, cell: Cell) -> List<Stay> {
   stays
 }
 
+// From now on, all that's outside the area is replaced by a lane around it that's always free. A
+// robot in the lane can keep level with one that drives outside, so no trip gets any slower.
+pub fn Timetable.focus_on(edit self, area: Area) {
+  @focus = area
+  @gaps.clear()
+  @ranges.fill(none)
+}
+
 // Returns the range of `gaps` that belongs to a cell.
 pub fn Timetable.gaps_of(edit self, cell: Cell) -> (Int, Int) {
   index = @floor.index_of(cell)
   if @ranges[index] is some((first, end)) { return (first, end) }
 
   start = @gaps.size
-  if @floor.is_open(cell) { add_gaps(edit @gaps, cell, @stays_in(cell), @since) }
+  if @focus is some(area) and not area.has(cell) {
+    if area.has(cell, border: 1) { add_gaps(edit @gaps, cell, [], @since) }
+  } else if @floor.is_open(cell) {
+    add_gaps(edit @gaps, cell, @stays_in(cell), @since)
+  }
+
   @ranges[index] = (u32(start), u32(@gaps.size))
   (start, @gaps.size)
 }

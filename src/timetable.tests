@@ -51,6 +51,14 @@ test "only the cells that are asked about are worked out, and each just once" {
   expect describe(table) == "2:1..4 2:6.."
 }
 
+test "just outside the focus, neither robots nor shelves count, and beyond that there's nothing" {
+  var table = whole_table(0)
+  table.focus_on(Area.around([cell_at("2,0"), cell_at("3,0")], 0))
+  for x in 0..6 { _ = table.gaps_of(cell_at("{x},0")) }
+
+  expect describe(table) == "1:1.. 2:1..4 2:6.. 3:1..5 4:1.."
+}
+
 test "moving into the cell that a robot leaves for yours is a swap" {
   gaps = whole_table(0).gaps
   expect is_swap(gaps[2], gaps[1], 5)

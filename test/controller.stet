@@ -62,6 +62,7 @@ pub fn number(word: Str) -> Int { word.to_int() else panic("that isn't a number"
 
 pub data Trip { depart: Int, cells: List<Text> }
 
+pub fn Trip.arrival(self) -> Int { @depart + @cells.size - 1 }
 pub fn Trip.at(self, tick: Int) -> Str { @cells[(tick - @depart).clamp(0, @cells.size - 1)] }
 
 pub fn check_for_collisions(trips: [Trip]) {

@@ -14,6 +14,7 @@ pub fn run() {
   with_server("a shut-in goal and robots that set off", shelves(), shut_in_while_setting_off)
 
   open = draw((_, _) => true)
+  with_server("dead ends", dead_ends(), goals_in_dead_ends)
   for seed in 0..3 {
     drawing = yards(seed)
     with_server("errands in yards", drawing, link => errands_in_yards(edit link, drawing, seed))
@@ -181,10 +182,34 @@ fn goals_crossed_later(edit link: Connection, step: Int) {
   granted =
     ask_at_once(edit link, trips, Ticker { now: 100, step }, 10s).map(answer => trip_of(answer))
   for errand in granted[..24] {
-    if errand.depart + errand.cells.size - 1 != 3002 { panic("an errand arrives late") }
+    if errand.arrival() != 3002 { panic("an errand arrives late") }
 
     // It waits beside its goal, and not at a stop, so it isn't put off.
     if errand.depart > 1000 { panic("an errand departs late") }
+  }
+}
+
+// Each dead end runs from 261,y to 264,y, where y is 210, 214 and so on.
+fn dead_ends() -> Text {
+  draw((x, y) => not (209 <= y <= 303 and 261 <= x <= 265 and (y % 2 == 1 or x == 265)))
+}
+
+// Another robot works at each errand's goal for 3,000 ticks, and then has to come out first. So
+// the goal is free well before the errand can get there.
+fn goals_in_dead_ends(edit link: Connection) {
+  fill_floor(edit link)
+  var trips = List<Text>()
+  for k in 0..24 {
+    y = 210 + 4 * k
+    call(edit link, "PARK a{k} 250,{y}")
+    call(edit link, "PARK b{k} 260,{y}")
+    book(edit link, "b{k} 264,{y}:3000 260,{y - 1}")
+    trips.push("a{k} {"254,{y}:5 250,{y + 2}:5 ".repeat(4)}264,{y}")
+  }
+
+  call(edit link, "TICK 101")
+  for answer in ask_at_once(edit link, trips, Ticker { now: 101 }, 10s) {
+    if trip_of(answer).arrival() != 3114 { panic("an errand arrives late") }
   }
 }
 
