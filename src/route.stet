@@ -38,7 +38,7 @@ pub fn Route.arrival(self) -> Int { @depart + @cells.size - 1 }
 // The first move is made between `depart` and the next tick, so at `depart` it may be under way.
 pub fn Route.has_started(self, now: Tick) -> Bool { now >= @depart }
 
-pub fn Route.at(self, tick: Int) -> Cell {
+pub inline fn Route.at(self, tick: Int) -> Cell {
   claim result == position(self, tick)
 
   if tick <= @depart { return @origin() }
@@ -284,9 +284,11 @@ pub fn conflict(a: Route, b: Route, now: Tick) -> Bool {
   claim result == not stay_apart(a, b, now)
 
   // Nothing changes while both stand still, so it's enough to look now and while either travels.
+  (first_depart, last_depart) = (min(a.depart, b.depart), max(a.depart, b.depart))
+  (first_arrival, last_arrival) = (min(a.arrival(), b.arrival()), max(a.arrival(), b.arrival()))
   conflict_at(a, b, now, now)
-    or conflict_between(a, b, now, max(a.depart, now), a.arrival())
-    or conflict_between(a, b, now, max(b.depart, now), b.arrival())
+    or conflict_between(a, b, now, max(first_depart, now), first_arrival)
+    or conflict_between(a, b, now, max(max(last_depart, first_arrival), now), last_arrival)
 }
 
 fn conflict_between(a: Route, b: Route, now: Tick, first: Int, last: Int) -> Bool {
@@ -299,7 +301,7 @@ fn conflict_between(a: Route, b: Route, now: Tick, first: Int, last: Int) -> Boo
   false
 }
 
-fn conflict_at(a: Route, b: Route, now: Tick, tick: Int) -> Bool {
+inline fn conflict_at(a: Route, b: Route, now: Tick, tick: Int) -> Bool {
   claim result == not are_apart_at(a, b, now, tick)
 
   (a_cell, b_cell) = (a.at(tick), b.at(tick))
