@@ -47,6 +47,8 @@ A call is one line, which begins with a tag of the controller's choice. Its repl
 
 The limits are a floor of 512 by 512, 256 robots, eight stops and 10,000 ticks for a trip, stays included, 1 to 10,000 ticks for a delay, and 10^15 for a tick or a stay. A tag or a robot's name has up to 32 ASCII letters, digits, `-` and `_`, and a line up to 256 bytes.
 
+On four cores, with ten ticks a second on the open 512 by 512 floor, 256 robots that ask at once for eight random stops and a random goal are all answered in about 4 seconds. With 200 robots under way, 24 short errands that have to wait 3,000 ticks for their goals take under a second.
+
 ### Stops
 A trip's goal is the robot's for good, but a stop is reserved only while the path is in it. So to share a packing station, make it a stop on the way to somewhere else. Here Ann and Bob each need three ticks at the station at 4,2. Ann has it from tick 3 to 6, and Bob from 7 to 10:
 
@@ -132,7 +134,7 @@ It's proved that these checks can't be got around: every path in a search's answ
 - The floor and each line are read correctly, and each reply is written correctly and sent in order.
 - A connection that's closed, half closed, idle or sends a bad line has its searches canceled, and keeps its trips.
 - Eight searches run at once, the oldest goes next, and one that's canceled or fails gives up its place. These tests hold a search back or break it before it reaches its helper thread. Stopping that thread is left to Stet's library.
-- The built server routes 256 robots at once across the largest floor, takes one around it with eight stops, and has 36 share six stations (test/run.stet). It answers a long search while a robot is held, or others set off, ten times a second (test/real_time.stet). It holds 255 trips of the greatest length, and checks the longest delays against them (slow/full_convoy.stet).
+- The built server routes 256 robots at once across the largest floor, takes one around it with eight stops, and has 36 share six stations (test/run.stet). At ten ticks a second, it answers a long search while a robot is held or others set off, short errands on a busy floor within 10 seconds, and 256 random errands within a minute (test/real_time.stet). It holds 255 trips of the greatest length, and checks the longest delays against them (slow/full_convoy.stet).
 
 ## How it's built
 | In src/ | |

@@ -78,6 +78,8 @@ fn Frontier.offer(edit self, table: Timetable, place: Place, entry: Entry) -> Bo
   if place.leg == @legs.size - 1 { return place == @last_place() }
   if gap.cell != stop.cell or entry.tick + stop.stay > gap.last { return false }
   served = Entry { tick: entry.tick + stop.stay, from: u32(@number_of(place)) }
+
+  // allow(may-not-terminate): each call is for a later leg.
   _ = @offer(table, Place { ..place, leg: place.leg + 1 }, served)
   true
 }
@@ -198,13 +200,17 @@ fn soonest_path(
   deadline: Int,
   margin: Int,
 ) -> Route? {
-  area = Area.around([origin, goal] + stops.map(stop => stop.cell), margin)
-  table.focus_on(area)
-  var frontier = Frontier(edit table, stops, goal)
-  _ = try frontier.search(edit table, origin, start, deadline)
-  path = frontier.trace_back(table)
-  if path.cells.all(cell => area.has(cell)) { return path }
-  soonest_path(edit table, origin, stops, goal, start, deadline, 4 * (margin + 1))
+  own_cells = [origin, goal] + stops.map(stop => stop.cell)
+  var reach = margin
+  loop {
+    area = Area.around(own_cells, reach)
+    table.focus_on(area)
+    var frontier = Frontier(edit table, stops, goal)
+    _ = try frontier.search(edit table, origin, start, deadline)
+    path = frontier.trace_back(table)
+    if path.cells.all(cell => area.has(cell)) { return path }
+    reach = 4 * (reach + 1)
+  }
 }
 
 // Whether other robots leave no time for one of the stays, or one of them keeps the goal.
