@@ -292,6 +292,25 @@ test "a robot passes up a chance at a stop that would leave it trapped" with sce
   })
 }
 
+test "a robot waits at home, and not in a station that another could use" with scenarios {
+  with_server(".....\n..###", () => {
+    expect ask("PARK a 0,0") == "OK" and ask("PARK b 4,0") == "OK" and ask("PARK c 1,1") == "OK"
+    expect ask("TRIP b 3,0:0 4,0 9000") == "TRIP b 9000 4,0 3,0 4,0 STOPS 9001"
+    expect ask("TRIP a 2,0:3 3,0") == "TRIP a 8996 0,0 1,0 2,0 2,0 2,0 2,0 3,0 STOPS 8998"
+    expect ask("TICK 1") == "OK"
+    expect ask("TRIP c 2,0:3 1,1") == "TRIP c 2 1,1 1,0 2,0 2,0 2,0 2,0 1,0 1,1 STOPS 4"
+  })
+}
+
+test "a robot that can't do all its waiting at home departs as late as it can" with scenarios {
+  with_server(".....\n#.###", () => {
+    expect ask("PARK a 0,0") == "OK" and ask("PARK b 4,0") == "OK" and ask("PARK d 1,1") == "OK"
+    expect ask("TRIP d 1,0 9") == "TRIP d 9 1,1 1,0"
+    expect ask("TRIP b 3,0:0 4,0 20") == "TRIP b 20 4,0 3,0 4,0 STOPS 21"
+    expect ask("TRIP a 2,0:3 3,0") == "TRIP a 8 0,0 1,0 {"2,0 ".repeat(12)}3,0 STOPS 10"
+  })
+}
+
 test "stops are served in order, even at either end of the trip" with scenarios {
   with_server("....", () => {
     expect ask("PARK a 1,0") == "OK"
