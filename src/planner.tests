@@ -101,6 +101,15 @@ test "the 10,000 ticks cover the stays" {
   expect errand(fleet, "1,0:1000000000000000 ".repeat(8), "2,0") is none
 }
 
+// Whether the robot ever stands still in a stop that it has served, and isn't serving one.
+fn idles_in_station(path: Route) -> Bool {
+  any tick in path.depart..path.arrival() {
+    path.at(tick) == path.at(tick + 1)
+      and path.services.any(served => served.stop.cell == path.at(tick) and served.tick <= tick)
+      and not path.services.any(served => served.tick <= tick < served.tick + served.stop.stay)
+  }
+}
+
 test "on crowded floors, plans can be granted, and are as soon as the plain search's" (seed: u32) {
   most_stops = each(0, 3, 8)
   margin: Size = each(0, first_margin)  // On so small a floor, only 0 leaves any of it out.
@@ -128,6 +137,13 @@ test "on crowded floors, plans can be granted, and are as soon as the plain sear
     expect found?.arrival() == soonest_arrival(fleet, robot, cells, stops, goal, earliest)
     if found is some(proposal) {
       expect proposal.goal() == goal and proposal.depart >= earliest and proposal.serves(stops)
+
+      // A station is kept for longer than was asked only if leaving home later would cost time.
+      if idles_in_station(proposal) {
+        later = soonest_arrival(fleet, robot, cells, stops, goal, proposal.depart + 1)
+        expect later != proposal.arrival()
+      }
+
       expect fleet.grant(robot, proposal) is :granted
     }
   }
