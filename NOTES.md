@@ -19,7 +19,8 @@ None.
 ## Other rules
 - A robot may enter a cell in the tick that another leaves it, unless the two swap.
 - A trip ends only where the robot can stay forever, so it arrives after every robot that's due to pass there.
-- A wait before the first move is given as a later departure, but every stay is part of the path. So stays in the robot's own cell before its first move are put off until just before that move. Later waits are made in the last cell before the obstacle, which may be a stop.
+- A wait before the first move is given as a later departure, but every stay is part of the path. So stays in the robot's own cell before its first move are put off until just before that move. Later waits are made in the last cell before the obstacle.
+- If that cell is a stop that the trip has served, the trip departs at the latest tick that arrives as soon, and any wait that's left is made as usual. That holds if the robot has left the stop and come back. It doesn't for a stop whose turn hasn't come, or for a station that isn't one of the trip's stops.
 - A path serves a stop `x,y:n` at tick t if it's in that cell from t to t+n. The first t is no earlier than the departure, and each later one no earlier than the last t+n. The controller is told the earliest such ticks.
 - A trip with up to eight stops is one trip, with one search and one answer. Its path is the one whose whole trip ends soonest, even if that passes up the first chance at a stop. It ends when its last stay is over and the robot is at its goal for good.
 - A stop is reserved only for the ticks when the path is in it.

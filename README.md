@@ -63,6 +63,7 @@ A trip's goal is the robot's for good, but a stop is reserved only while the pat
 
 - **A stop** is `x,y:n`, where the stay n may be 0. It's served at tick t if the robot is in that cell at every tick from t to t+n. It may be the robot's own cell, the goal or another stop's cell.
 - **Stops are served in order,** each no earlier than the last one's t+n. `STOPS` gives the earliest tick at which the path serves each, so start the station's work then. The path may also cross a stop at other times.
+- **A robot waits at home if it can, and not in a station.** A trip that would wait at a stop after its stay departs at the latest tick that arrives as soon. Other trips aren't put off, since a robot that hasn't set off blocks its aisle.
 - **It's one trip,** which is granted, canceled or given back whole. Every stay is part of the path, and the robot is `busy` until the path ends.
 
 ### Delays
@@ -128,6 +129,7 @@ It's proved that these checks can't be got around: every path in a search's answ
 
 ### Only tested
 - The planner finds the path through the stops to the goal that ends soonest, if there is one within 10,000 ticks. It's compared with a plain search that tries every move at every tick, and so is each `no_path`, as it's answered.
+- A trip that waits at a stop after its stay couldn't depart later and arrive as soon, and no other trip is put off.
 - Every search is answered, whatever order plans finish in, and even if calls are chosen to make each of its results stale. Each reply to a run of random calls is compared with a plain model's.
 - Of several reasons to refuse a call, it's given the first in the table.
 - A robot whose search is open has no trip, so delaying it gets `no_trip`.

@@ -264,7 +264,7 @@ test "a plan that's spoiled at a stop reserves nothing, and is made again with a
   before = dispatcher.fleet
   expect dispatcher.complete(anns) == "" and dispatcher.fleet == before
   expect dispatcher.complete(dispatcher.start())
-    == "a TRIP ann 1 0,1 1,1 2,1 2,1 2,1 1,1 1,1 0,1 STOPS 3 6\n"
+    == "a TRIP ann 3 0,1 1,1 2,1 1,1 1,1 0,1 STOPS 5 6\n"
 }
 
 test "a plan that's late is made again with all its stops" {

@@ -208,7 +208,10 @@ fn soonest_path(
     var frontier = Frontier(edit table, stops, goal)
     _ = try frontier.search(edit table, origin, start, deadline)
     path = frontier.trace_back(table)
-    if path.cells.all(cell => area.has(cell)) { return path }
+    if path.cells.all(cell => area.has(cell)) {
+      return path.with_stops(stops) else panic("the path serves every stop")
+    }
+
     reach = 4 * (reach + 1)
   }
 }
@@ -224,8 +227,26 @@ fn needs_taken_cell(edit table: Timetable, stops: [Stop], goal: Cell) -> Bool {
   first == end
 }
 
+// Whether the robot waits in a stop that it has served, other than for a later stop's stay.
+fn waits_at_stop(path: Route) -> Bool {
+  for i, service in path.services {
+    since = service.tick + service.stop.stay
+    until = path.services.get(i + 1)?.tick else path.arrival()
+    for tick in since..until {
+      cell = path.at(tick)
+      if cell == path.at(tick + 1)
+          and path.services[..i + 1].any(served => served.stop.cell == cell) {
+        return true
+      }
+    }
+  }
+
+  false
+}
+
 // Plans for a parked robot, which may depart at `earliest` or later. It serves the stops in order,
-// and then stays at `goal`.
+// and then stays at `goal`. It's put off only if it would otherwise wait in a station, since a
+// robot that hasn't set off blocks its aisle.
 pub fn plan(
   fleet: Fleet,
   robot: Str,
@@ -240,7 +261,22 @@ pub fn plan(
   if needs_taken_cell(edit table, stops, goal) { return none }
 
   origin = fleet.routes[robot].goal()
-  path =
+  early =
     try soonest_path(edit table, origin, stops, goal, earliest, earliest + max_trip_ticks, margin)
-  path.with_stops(stops) else panic("the path serves every stop")
+  if not waits_at_stop(early) { return early }
+
+  // The latest departure that arrives as soon is the soonest way back home, with time reversed.
+  arrival = early.arrival()
+  var backward = table.reversed(arrival)
+  way_back = soonest_path(
+    edit backward,
+    goal,
+    stops.reversed(),
+    origin,
+    0,
+    arrival - early.depart,
+    margin,
+  ) else panic("the early path can be driven backward")
+  soonest_path(edit table, origin, stops, goal, arrival - way_back.arrival(), arrival, margin)
+    else panic("the way back can be driven forward")
 }

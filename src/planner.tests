@@ -75,6 +75,30 @@ test "a robot may serve a stop at its goal, and then step aside before it stays 
   expect errand(fleet, "1,0:2", "1,0") == "1 1,1 1,0 1,0 1,0 1,1 1,1 1,0 [2]"
 }
 
+// Bob crosses Ann's goal at 4,0 at tick 21, so she can't arrive before 22.
+fn errand_with_wait(stops: Str) -> Route {
+  var fleet = fleet_on("......", "0,0 5,0")
+  expect fleet.grant("bob", trip(20, "5,0 4,0 5,0")) is :granted
+  found = plan(fleet, "ann", stops_at(stops), cell_at("4,0"), 1) else panic("there's a path")
+  expect found.arrival() == 22
+  found
+}
+
+test "a trip is put off if it would wait at a stop, even one that it has left and come back to" {
+  (stops, depart) = each(("3,0:2", 16), ("3,0:0", 18), ("3,0:1 3,0:1", 16), ("3,0:1 1,0:1", 12))
+  expect errand_with_wait(stops).depart == depart
+}
+
+test "a trip isn't put off if it waits elsewhere, and its stays in one cell aren't waits" {
+  expect errand_with_wait(each("", "2,0:2", "2,0:2 2,0:0 2,0:2", "0,0:2 1,0:1")).depart == 1
+}
+
+test "a trip isn't put off for waiting in a stop whose turn hasn't come" {
+  var fleet = fleet_on("....", "0,0 3,0")
+  expect fleet.grant("bob", trip(1, "3,0 2,0 2,0 2,0 2,0 3,0")) is :granted
+  expect errand(fleet, "2,0:0 1,0:0", "0,0") == "1 0,0 1,0 1,0 1,0 1,0 2,0 1,0 0,0 [6, 7]"
+}
+
 test "a robot crosses a stop without serving it, if the stay doesn't fit yet" {
   // Bob soon takes 1,0 for good, and gets there by way of the stop at 2,0.
   var fleet = fleet_on("....\n##.#", "0,0 3,0")
@@ -143,6 +167,19 @@ test "on crowded floors, plans can be granted, and are as soon as the plain sear
         later = soonest_arrival(fleet, robot, cells, stops, goal, proposal.depart + 1)
         expect later != proposal.arrival()
       }
+
+      // Any other trip is left as the first search found it.
+      var table = Timetable(fleet, robot, earliest)
+      early = soonest_path(
+        edit table,
+        proposal.origin(),
+        stops,
+        goal,
+        earliest,
+        proposal.arrival(),
+        margin,
+      )
+      expect early is some(first) and (first == proposal or idles_in_station(first))
 
       expect fleet.grant(robot, proposal) is :granted
     }

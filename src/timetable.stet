@@ -15,6 +15,16 @@ data Stay { robot: RobotNumber, first: Int, last: Int }
 // after.
 pub data Gap { cell: Cell, first: Int, last: Int, left_by: RobotNumber?, taken_by: RobotNumber? }
 
+fn Gap.reversed(self, end: Int) -> Gap {
+  Gap {
+    cell: @cell,
+    first: end - @last,
+    last: end - @first,
+    left_by: @taken_by,
+    taken_by: @left_by,
+  }
+}
+
 // A stay, and the one that was listed before it for the same cell.
 data Link { stay: Stay, previous: u32? }
 
@@ -23,9 +33,10 @@ data Link { stay: Stay, previous: u32? }
 pub type Timetable {
   pub readonly floor: Frozen<Floor>,
   since: Tick,
-  links: List<Link>,
-  last_links: List<u32?>,  // by cell
+  links: Frozen<List<Link>>,
+  last_links: Frozen<List<u32?>>,  // by cell
   focus: Area? = none,
+  backward_from: Int? = none,
   pub readonly gaps: List<Gap> = [],  // Each cell's are together, in order of time.
   ranges: List<(u32, u32)?>,          // Where each cell's gaps begin and end, once they're known.
 }
@@ -46,8 +57,8 @@ pub fn Timetable.new(fleet: Fleet, robot: Str, since: Tick) -> Timetable {
   Timetable {
     floor: ground,
     since,
-    links,
-    last_links,
+    links: Frozen.of(links),
+    last_links: Frozen.of(last_links),
     ranges: List.filled(ground.cell_count(), none),
   }
 }
@@ -98,6 +109,11 @@ fn Timetable.stays_in(self, cell: Cell) -> List<Stay> {
   stays
 }
 
+// The same, with time running backward, so that its tick t is this one's `end - t`.
+pub fn Timetable.reversed(self, end: Int) -> Timetable {
+  Timetable { ..self, backward_from: end, gaps: [], ranges: List.filled(@ranges.size, none) }
+}
+
 // From now on, all that's outside the area is replaced by a lane around it that's always free. A
 // robot in the lane can keep level with one that drives outside, so no trip gets any slower.
 pub fn Timetable.focus_on(edit self, area: Area) {
@@ -116,6 +132,11 @@ pub fn Timetable.gaps_of(edit self, cell: Cell) -> (Int, Int) {
     if area.has(cell, border: 1) { add_gaps(edit @gaps, cell, [], @since) }
   } else if @floor.is_open(cell) {
     add_gaps(edit @gaps, cell, @stays_in(cell), @since)
+  }
+
+  if @backward_from is some(end) {
+    @gaps[start..].reverse()
+    for edit gap in @gaps[start..] { gap = gap.reversed(end) }
   }
 
   @ranges[index] = (u32(start), u32(@gaps.size))

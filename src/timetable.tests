@@ -59,6 +59,13 @@ test "just outside the focus, neither robots nor shelves count, and beyond that 
   expect describe(table) == "1:1.. 2:1..4 2:6.. 3:1..5 4:1.."
 }
 
+test "backward, each cell's gaps come in the other order, and a swap is still a swap" {
+  var table = whole_table(0).reversed(10)
+  expect table.gaps_from(cell_at("2,0"), 5) == (1, 2) and table.gaps_of(cell_at("1,0")) == (2, 4)
+  expect table.gaps.map(gap => (max(gap.first, 0), gap.last)) == [(0, 4), (6, 9), (0, 5), (8, 9)]
+  expect is_swap(table.gaps[2], table.gaps[1], 6)
+}
+
 test "moving into the cell that a robot leaves for yours is a swap" {
   gaps = whole_table(0).gaps
   expect is_swap(gaps[2], gaps[1], 5)
