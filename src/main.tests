@@ -381,6 +381,32 @@ test "a robot is held between stops, twice" with scenarios {
   })
 }
 
+test "a robot that's held in a stop that it was only to cross serves it later" with scenarios {
+  with_server("....\n##.#", () => {
+    expect ask("PARK a 0,0") == "OK" and ask("PARK b 3,0") == "OK"
+    expect ask("TRIP b 1,0 3") == "TRIP b 3 3,0 2,0 1,0"
+    expect ask("TRIP a 2,0:2 2,1") == "TRIP a 1 0,0 1,0 2,0 2,1 2,0 2,0 2,0 2,1 STOPS 5"
+    expect ask("RELEASE b") == "OK" and ask("TICK 3") == "OK"
+    expect ask("DELAY a 1").ends_with(" STOPS 6")
+
+    delayed = "TRIP a 1 0,0 1,0 2,0 2,0 2,0 2,1 2,0 2,0 2,0 2,1 STOPS 7"
+    expect ask("TICK 4") == "OK" and ask("DELAY a 1") == delayed
+    expect ask("STATUS") == "{delayed}\nPARKED b 3,0\nOK 4"
+  })
+}
+
+test "a delay puts off a second job in the same cell, until that has begun" with scenarios {
+  with_server("......", () => {
+    expect ask("PARK a 0,0") == "OK" and ask("TRIP a 2,0:2 2,0:2 5,0").ends_with(" STOPS 3 5")
+    expect ask("TICK 4") == "OK"
+    expect ask("DELAY a 3") == "TRIP a 1 0,0 1,0 {"2,0 ".repeat(8)}3,0 4,0 5,0 STOPS 3 8"
+    expect ask("TICK 8") == "OK"
+    expect ask("DELAY a 1") == "TRIP a 1 0,0 1,0 {"2,0 ".repeat(9)}3,0 4,0 5,0 STOPS 3 8"
+    expect ask("TICK 13") == "OK" and ask("REMOVE a") == "ERR busy"
+    expect ask("TICK 14") == "OK" and ask("REMOVE a") == "OK"
+  })
+}
+
 test "a trip that's delayed at the tick of its departure has still started" with scenarios {
   with_server("...\n###\n...", () => {
     expect ask("PARK a 0,0") == "OK" and ask("PARK b 0,2") == "OK"
