@@ -489,7 +489,12 @@ fn Told.delayed(self, now: Int, ticks: Int) -> Told {
     if now < @depart { later.depart += 1 } else { later.cells.insert(now - @depart, @at(now)) }
   }
 
-  _ = later.find_stop_ticks()
+  later.stop_ticks = @stop_ticks.map(tick => if tick <= now { tick } else { tick + ticks })
+  for i, stop in @stops {
+    tick = later.stop_ticks[i]
+    expect every during in tick..tick + stop.stay + 1 { later.at(during) == "{stop.cell}" }
+  }
+
   later
 }
 

@@ -24,12 +24,29 @@ pub type Fleet {
       if @routes.get(robot) is some(next) { position(next, old @now) == position(was, old @now) }
     }
   }
+  // Stations work by their stops' ticks. So once a trip is under way, a tick that has come never
+  // changes, and one that's still to come never gets earlier.
+  claim every method {
+    every robot, was in old @routes {
+      if was.depart <= old @now < was.arrival() {
+        @routes.get(robot) is some(next) and keeps_its_word(next, was, old @now)
+      }
+    }
+  }
   // Only a delay may touch a trip that's under way.
   claim every method except [delay] {
     every robot, was in old @routes {
       if was.depart <= old @now < was.arrival() { @routes.get(robot) == was }
     }
   }
+
+spec fn keeps_its_word(next: Route, was: Route, now: Int) -> Bool {
+  next.services.size == was.services.size and every i, told in was.services {
+    next.services[i].stop == told.stop
+      and next.services[i].tick >= told.tick
+      and (told.tick > now or next.services[i].tick == told.tick)
+  }
+}
 
 pub fn Fleet.new(take floor: Floor) -> Fleet { Fleet { floor: Frozen.of(floor) } }
 

@@ -249,6 +249,9 @@ pub spec fn is_delay_of(delayed: Route, trip: Route, now: Int, ticks: Int) -> Bo
   delayed.depart == trip.depart + (if now < trip.depart { ticks } else { 0 })
     and delayed.cells.size - 1 == delayed_length(trip, now, ticks)
     and serves_in_order(delayed, trip.stops())
+    and (every i, was in trip.services {
+      delayed.services[i].tick == was.tick + (if was.tick <= now { 0 } else { ticks })
+    })
     and every tick: Int {
       position(delayed, tick) == delayed_position(trip, now, ticks, tick)
     }
