@@ -14,14 +14,16 @@ None.
 8. A granted path serves every stop that was asked for, in order, for its full stay, at the ticks that the controller is told.
 9. A trip is reserved whole or not at all.
 10. A delay never changes where its robot is or has been, or any other robot's trip.
-11. A delayed trip visits the same cells in the same order, and still serves every stop for at least its full stay.
+11. A delayed trip visits the same cells in the same order, and the robot is at each stop for its full stay from the tick given.
+12. A delay never makes a stop's tick earlier.
+13. A granted trip arrives as soon as its attempt allowed.
 
 ## Other rules
 - A robot may enter a cell in the tick that another leaves it, unless the two swap.
 - A trip ends only where the robot can stay forever, so it arrives after every robot that's due to pass there.
 - A wait before the first move is given as a later departure, but every stay is part of the path. So stays in the robot's own cell before its first move are put off until just before that move. Later waits are made in the last cell before the obstacle.
 - If that cell is a stop that the trip has served, the trip departs at the latest tick that arrives as soon, and any wait that's left is made as usual. That holds if the robot has left the stop and come back. It doesn't for a stop whose turn hasn't come, or for a station that isn't one of the trip's stops.
-- A path serves a stop `x,y:n` at tick t if it's in that cell from t to t+n. The first t is no earlier than the departure, and each later one no earlier than the last t+n. The controller is told the earliest such ticks.
+- A path serves a stop `x,y:n` at tick t if it's in that cell from t to t+n. The first t is no earlier than the departure, and each later one no earlier than the last t+n. For a newly granted trip, the controller is told the earliest such ticks.
 - A trip with up to eight stops is one trip, with one search and one answer. Its path is the one whose whole trip ends soonest, even if that passes up the first chance at a stop. It ends when its last stay is over and the robot is at its goal for good.
 - A stop is reserved only for the ticks when the path is in it.
 - A trip without stops to the cell that the robot is in is granted, as a path of that one cell.
@@ -33,7 +35,7 @@ None.
 - A trip's first cell is reserved for all later ticks until the trip starts, since it may be given back. A trip that needs that cell gets `no_path` until then, and has to be asked for again. In an aisle, that's any robot that asks to follow another before the other has set off.
 - `DELAY` makes the rest of a trip 1 to 10,000 ticks later, without a search. A trip that hasn't started departs later, and can be given back until then. One that has started waits in the cell that it's in at the present tick.
 - A delayed path may last 10,000 ticks from departure to arrival. A later departure doesn't count toward that, so there's no limit to how often a trip is delayed before it starts.
-- After a delay, each stop's tick is again the earliest at which the path serves it. So holding a robot in a stop's cell that it was only to cross can make that stop's tick earlier, and even one that has passed.
+- After a delay of n, a stop whose tick is the present one or earlier keeps its tick, and every other stop is exactly n ticks later, even if the path would serve it sooner.
 - A delay that would run into another robot gets `ERR reserved`, after the other three refusals. No other trip is moved, and no call delays several robots. So a packer can't always get more time, and the refusal doesn't say whose trip is in the way.
 - A delay doesn't wait for open searches, and can make any of them start over.
 - The server never moves a parked robot or changes a granted trip to make room.

@@ -62,7 +62,7 @@ A trip's goal is the robot's for good, but a stop is reserved only while the pat
     < 4 TRIP bob 6 4,1 4,2 4,2 4,2 4,2 4,3 STOPS 7
 
 - **A stop** is `x,y:n`, where the stay n may be 0. It's served at tick t if the robot is in that cell at every tick from t to t+n. It may be the robot's own cell, the goal or another stop's cell.
-- **Stops are served in order,** each no earlier than the last one's t+n. `STOPS` gives the earliest tick at which the path serves each, so start the station's work then. The path may also cross a stop at other times.
+- **Stops are served in order,** each no earlier than the last one's t+n. In a newly granted trip, `STOPS` gives the earliest tick at which the path serves each, so start the station's work then. The path may also cross a stop at other times.
 - **A robot waits at home if it can, and not in a station.** A trip that would wait at a stop after its stay departs at the latest tick that arrives as soon. Other trips aren't put off, since a robot that hasn't set off blocks its aisle.
 - **It's one trip,** which is granted, canceled or given back whole. Every stay is part of the path, and the robot is `busy` until the path ends.
 
@@ -81,7 +81,7 @@ A trip's goal is the robot's for good, but a stop is reserved only while the pat
 - **A trip that hasn't started** keeps its cells and departs n ticks later. It can be given back until then.
 - **A trip that has started** keeps its departure, and its robot waits n more ticks in the cell that it's in at the present tick, whether or not that's a stop. Send the call before you let the robot leave that cell.
 - **The new line** has the whole path, including the part already driven, and `STATUS` gives it from then on. The robot is `busy` until that path ends, and may be delayed again.
-- **`STOPS`** gives the earliest ticks for the new path. If the robot is held in a stop's cell that it was only to cross, that stop's tick may become earlier, or one that has passed.
+- **`STOPS`** keeps each tick that's the present one or earlier, and makes every other exactly n ticks later. That includes a second job in the cell where the robot is held.
 - **`ERR reserved`** means that the new path would run into another robot, where it waits or further on. There's no search, and no other trip is moved, so **the robot has to keep to its old path.** To make room, delay or give back the other trips first. A delay of another length may also fit.
 - **`no_trip`** is also the answer if the robot has arrived or its search is still open, and **`too_long`** if the path would last more than 10,000 ticks from departure to arrival.
 
@@ -115,7 +115,8 @@ A search makes one or more *attempts*, each on a copy of the reservations. An at
 **Delays**
 - A delay is carried out exactly when its robot has a trip that isn't over, the new path lasts at most 10,000 ticks, and that path runs into no other robot's, nor into the cell of one whose trip hasn't started. The path in the answer is the one that's reserved.
 - It doesn't change where any robot is or has been, or any other robot's trip. Its own robot stays n more ticks where it is, and all that follows is n ticks later. The departure moves only if the trip hadn't started.
-- The delayed trip visits the same cells in the same order. It serves the same stops, in order and for their full stays, and the ticks in the answer are the earliest at which it does so. Those replace the ticks that were given before, and may be earlier, or already past.
+- The delayed trip visits the same cells in the same order. It serves the same stops, in order and for their full stays, from the ticks in the answer. A tick that has come stays as it was, and every other is exactly n later.
+- While a trip is under way, no call makes a stop's tick earlier, or changes one that has come.
 
 ### Where the proofs stop
 They run from a call that has been parsed to a reply that's queued, and are about steps that don't panic. If a step panics, its changes are dropped, and its search gets `search_failed` or its connection is closed. They share four small definitions with the code, which are only tested: which cells are open, when a trip is over, the path of a parked robot, and whether an attempt's search is still open.

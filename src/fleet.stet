@@ -1,7 +1,9 @@
 // The robots, and the routes that are reserved for them. Only this module can change those.
 import ./floor { Cell, Floor }
 import ./refusal { Refusal }
-import ./route { DelayTicks, Route, Stop, Tick, can_drive, position, serves_in_order, stay_apart }
+import ./route {
+  DelayTicks, Route, Stop, Tick, can_drive, position, serves_in_order, serves_on_time, stay_apart,
+}
 
 pub const max_robots = 256
 
@@ -17,7 +19,10 @@ pub type Fleet {
     every b, b_route in @routes { a == b or stay_apart(a_route, b_route, @now) }
   }
   claim every _, reserved in @routes { can_drive(reserved, @floor) }
-  claim every _, reserved in @routes { serves_in_order(reserved, reserved.stops()) }
+  claim every _, reserved in @routes { serves_on_time(reserved, reserved.stops()) }
+  claim every _, reserved in @routes {
+    not reserved.is_as_planned or serves_in_order(reserved, reserved.stops())
+  }
   // The robots are real, so no change may move one.
   claim every method {
     @floor == old @floor and @now >= old @now and every robot, was in old @routes {
@@ -291,7 +296,7 @@ pub proof fn robot_keeps_its_cell(fleet: Fleet, robot: Text, other: Text, tick: 
 // While a station works by the tick that it was given for stop i, that robot is there and no other
 // is. By then the trip can't be given back, and until then the robot can't be sent elsewhere.
 pub proof fn station_has_its_robot(fleet: Fleet, robot: Text, stops: [Stop], i: Int, tick: Int) {
-  require fleet.routes.has(robot), serves_in_order(fleet.routes[robot], stops), 0 <= i < stops.size
+  require fleet.routes.has(robot), serves_on_time(fleet.routes[robot], stops), 0 <= i < stops.size
   require tick >= fleet.now, 0 <= tick - fleet.routes[robot].services[i].tick <= stops[i].stay
 
   claim every name, reserved in fleet.routes {

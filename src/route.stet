@@ -144,6 +144,11 @@ spec fn are_first_services(route: Route, stops: [Stop], services: [Service]) -> 
   }
 }
 
+// The same, except that the ticks needn't be the earliest, as after a delay.
+pub spec fn serves_on_time(route: Route, stops: [Stop]) -> Bool {
+  can_serve(route, stops, route.services)
+}
+
 // The path serves the stops in order at these ticks, which needn't be the earliest.
 spec fn can_serve(route: Route, stops: [Stop], services: [Service]) -> Bool {
   services.size == stops.size and every i, service in services {
@@ -175,23 +180,19 @@ spec fn is_served_at(route: Route, stop: Stop, tick: Int) -> Bool {
 // The same trip, with all that comes after `now` made later by `ticks`.
 pub fn Route.delayed(self, now: Tick, ticks: DelayTicks) -> Route {
   require now < @arrival()
-  proved require serves_in_order(self, @stops())
+  proved require serves_on_time(self, @stops())
 
   claim is_delay_of(result, self, now, ticks)
   claim visits(result.cells) == visits(@cells)
-  claim never panics except [Route.delayed_path]  // So the stops can always be served.
 
-  path = @delayed_path(now, ticks)
-  spec shifted = @services.map(was => if was.tick <= now {
+  // The wait may let a stop be served sooner, but its station goes by the tick that it was given.
+  services = @services.map(was => if was.tick <= now {
     was
   } else {
     Service { ..was, tick: was.tick + ticks }
   })
 
-  prove can_serve(path, @stops(), shifted)
-
-  // The wait may let a stop be served sooner, so its tick can't just be shifted.
-  path.with_stops(@stops()) else panic("a wait cuts no stay short")
+  Route { ..@delayed_path(now, ticks), services }
 }
 
 fn Route.delayed_path(self, now: Tick, ticks: DelayTicks) -> Route {
@@ -248,7 +249,7 @@ pub spec fn delayed_length(trip: Route, now: Int, ticks: Int) -> Int {
 pub spec fn is_delay_of(delayed: Route, trip: Route, now: Int, ticks: Int) -> Bool {
   delayed.depart == trip.depart + (if now < trip.depart { ticks } else { 0 })
     and delayed.cells.size - 1 == delayed_length(trip, now, ticks)
-    and serves_in_order(delayed, trip.stops())
+    and serves_on_time(delayed, trip.stops())
     and (every i, was in trip.services {
       delayed.services[i].tick == was.tick + (if was.tick <= now { 0 } else { ticks })
     })

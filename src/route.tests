@@ -94,9 +94,9 @@ test "a delay moves the stops that are still to come, and not those that have be
   expect there_and_back_for("2,0:0 1,0:2 0,0:0").delayed(now, 3).stop_ticks() == ticks
 }
 
-test "a wait in a cell that the robot was only to cross serves its stop, if it's long enough" {
+test "a wait in a cell that the robot was only to cross doesn't serve its stop, however long" {
   route = there_and_back_for("1,0:2")
   expect route.stop_ticks() == [8]
-  expect route.delayed(6, 1).stop_ticks() == [9] and route.delayed(6, 2).stop_ticks() == [6]
-  expect route.delayed(6, 1).delayed(7, 1).stop_ticks() == [6]
+  expect route.delayed(6, 1).stop_ticks() == [9] and route.delayed(6, 2).stop_ticks() == [10]
+  expect route.delayed(6, 1).delayed(7, 1).stop_ticks() == [10]
 }
