@@ -15,8 +15,10 @@ import ./floor { Area, Cell }
 import ./route { Route, Stop, Tick, max_trip_ticks }
 import ./timetable { Timetable, end_of_time }
 
-// How far from the trip's own cells a search looks at first. This changes only how long it takes.
+// How far from the trip's own cells a search looks at first, and how many gaps it may come to
+// before it turns to the whole floor instead. These change only how long it takes.
 const first_margin = 16
+const max_gaps_nearby = 100_000
 
 // A gap, on one leg of the trip.
 data Place { gap: Int, leg: Int }
@@ -151,17 +153,19 @@ fn Frontier.go_on_from(edit self, edit table: Timetable, place: Place, since: In
   has_ended_leg
 }
 
-// Searches from `origin` at `start`. Returns the soonest arrival, if there's one by `deadline`.
+// Searches from `origin` at `start`. Returns the soonest arrival, if there's one by `deadline`. It
+// stops early, with none, once the timetable has more than `max_gaps`.
 fn Frontier.search(
   edit self,
   edit table: Timetable,
   origin: Cell,
   start: Int,
   deadline: Int,
+  max_gaps: Int,
 ) -> Int? {
   (gap, _) = table.gaps_from(origin, start)
   _ = @offer(table, Place { gap, leg: 0 }, Entry { tick: start })
-  loop {
+  while table.gaps.size <= max_gaps {
     arrival = @entry(@last_place()).tick
     leg = @best_leg(table, min(arrival, deadline + 1)) else {
       return if arrival <= deadline { arrival } else { none }
@@ -169,6 +173,8 @@ fn Frontier.search(
 
     @advance(edit table, leg)
   }
+
+  none
 }
 
 // Spells out the way to the goal, with a cell for each tick. A wait before the first move isn't
@@ -206,7 +212,16 @@ fn soonest_path(
     area = Area.around(own_cells, reach)
     table.focus_on(area)
     var frontier = Frontier(edit table, stops, goal)
-    _ = try frontier.search(edit table, origin, start, deadline)
+    max_gaps = if reach < floor.max_side { max_gaps_nearby } else { Int.max_value() }
+    if frontier.search(edit table, origin, start, deadline, max_gaps) is none {
+      if table.gaps.size <= max_gaps { return none }
+
+      // In heavy traffic, the lane around the area may open far more gaps than the robot could
+      // reach.
+      reach = floor.max_side
+      continue
+    }
+
     path = frontier.trace_back(table)
     if path.cells.all(cell => area.has(cell)) {
       return path.with_stops(stops) else panic("the path serves every stop")

@@ -24,6 +24,13 @@ test "a route is found however far out of its way it has to go, unless that's bl
   expect plan(fleet, "ann", [], cell_at("2,0"), 1) is none
 }
 
+test "a search that's too large to keep nearby still finds its route" {
+  // A wall runs down the middle of the floor, and its only door is in the last row.
+  row = "{".".repeat(255)}#{".".repeat(256)}\n"
+  fleet = fleet_on(row.repeat(511) + ".".repeat(512), "0,0")
+  expect plan(fleet, "ann", [], cell_at("511,0"), 1, margin: 500)?.arrival() == 1 + 3 * 511
+}
+
 test "a robot that's at its goal already doesn't move" {
   expect plan(fleet_on("..", "0,0"), "ann", [], cell_at("0,0"), 3) == trip(3, "0,0")
 }
