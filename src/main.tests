@@ -7,8 +7,13 @@ import ./dispatcher { Job }
 import ./helpers { trip }
 import ./searching { Planning }
 
+// ## Helpers
+
 // A corridor, with one bay in which a robot can let another pass.
 const corridor = ".....\n##.##\n"
+
+// Two aisles that cross at 1,1.
+const crossing = "#.#\n...\n#.#\n"
 
 fn with_server(drawing: Str, scenario: fn()) {
   scenarios.run(
@@ -22,6 +27,83 @@ fn with_server(drawing: Str, scenario: fn()) {
 // Sends text on the controller's connection, and returns what arrives within a second.
 fn send(text: Str) -> Text { write_bytes("controller", text, 1s).bytes().utf8_lossy() }
 
+// Makes a call, and returns its reply without the tags.
+fn ask(call: Str) -> Text {
+  send("t {call}\n").lines().map(line => line.trim_prefix("t ")).join("\n")
+}
+
+// ## Planners that are slow or faulty
+
+// Each search goes by its robot's name.
+type SearchLog { begun: List<Text> = [], ended: Set<Text> = Set() }
+
+fn SearchLog.begin(edit self, robot: Str) { @begun.push(robot) }
+fn SearchLog.begun_so_far(self) -> Text { @begun.join(" ") }
+fn SearchLog.may_end(self, robot: Str) -> Bool { @ended.has(robot) }
+
+const search_ended = tasks.Notify.new()
+
+fn SearchLog.end(edit self, robot: Str) {
+  @ended.add(robot)
+  search_ended.wake_all()
+}
+
+shared port Searches = SearchLog { begin, begun_so_far, may_end, end }
+
+// Work takes no time in a scene, so this holds the real planner back until `Searches.end`.
+data SlowPlanner {}
+
+SlowPlanner is Planning {
+  fn plan(self, job: Job) -> Planning.plan {
+    Searches.begin(job.search.robot)
+    if not search_ended.wait_until(() => Searches.may_end(job.search.robot)) { return :canceled }
+    Planning.plan(job)
+  }
+}
+
+// Robots a to j each have a column of their own, and ask in that order to go down it.
+fn with_ten_searches(scenario: fn()) {
+  with_server("..........\n..........\n", () => {
+    robots = "a b c d e f g h i j".words().list()
+    for x, robot in robots { expect send("p PARK {robot} {x},0\n") == "p OK\n" }
+
+    for x, robot in robots { expect send("{robot} TRIP {robot} {x},1\n") == "" }
+
+    scenario()
+  })
+}
+
+// Has a bug for each of these robots, and plans properly for the rest.
+data FaultyPlanner {}
+
+FaultyPlanner is Planning {
+  fn plan(self, job: Job) -> Planning.plan {
+    match job.search.robot {
+      "panics" => panic("a bug in the planner")
+      "stops_short" => :ok(trip(5, "0,0 1,0"))
+      "too_soon" => :ok(trip(4, "0,0 1,0 2,0"))
+      "jumps" => :ok(trip(5, "0,0 2,0"))
+      else => Planning.plan(job)
+    }
+  }
+}
+
+// ## README.md's examples
+
+test "README.md's robots share their station, and are delayed, as it shows" with scenarios {
+  with_server("..........\n.###..###.\n".repeat(2) + "..........", () => {
+    expect ask("PARK ann 2,2") == "OK" and ask("PARK bob 4,1") == "OK"
+    expect ask("TRIP ann 4,2:3 6,2") == "TRIP ann 1 2,2 3,2 4,2 4,2 4,2 4,2 5,2 6,2 STOPS 3"
+    expect ask("TRIP bob 4,2:3 4,3") == "TRIP bob 6 4,1 4,2 4,2 4,2 4,2 4,3 STOPS 7"
+
+    expect ask("TICK 5") == "OK" and ask("DELAY ann 2") == "ERR reserved"
+    expect ask("DELAY bob 2") == "TRIP bob 8 4,1 4,2 4,2 4,2 4,2 4,3 STOPS 9"
+    expect ask("DELAY ann 2") == "TRIP ann 1 2,2 3,2 4,2 4,2 4,2 4,2 4,2 4,2 5,2 6,2 STOPS 3"
+  })
+}
+
+// ## Parking and removing
+
 test "a robot is parked on an open cell that nobody has" with scenarios {
   with_server(corridor, () => {
     expect send("1 PARK ann 0,0\n2 PARK bob 2,1\n") == "1 OK\n2 OK\n"
@@ -30,6 +112,16 @@ test "a robot is parked on an open cell that nobody has" with scenarios {
     expect send("5 PARK cy 0,1\n6 PARK cy 5,0\n") == "5 ERR not_floor\n6 ERR not_floor\n"
   })
 }
+
+test "a robot that's removed frees its cell, but one with a trip can't be" with scenarios {
+  with_server(corridor, () => {
+    expect send("1 PARK ann 0,0\n2 TRIP ann 1,0\n") == "1 OK\n2 TRIP ann 1 0,0 1,0\n"
+    expect send("3 REMOVE ann\n4 REMOVE bob\n") == "3 ERR busy\n4 ERR unknown_robot\n"
+    expect send("5 TICK 2\n6 REMOVE ann\n7 PARK bob 1,0\n") == "5 OK\n6 OK\n7 OK\n"
+  })
+}
+
+// ## Trips
 
 test "a trip is answered with a timed path, and can be given back until it starts" with scenarios {
   with_server(corridor, () => {
@@ -56,176 +148,7 @@ test "a trip at the last tick that can be named holds its cells until then" with
   })
 }
 
-test "a robot that's removed frees its cell, but one with a trip can't be" with scenarios {
-  with_server(corridor, () => {
-    expect send("1 PARK ann 0,0\n2 TRIP ann 1,0\n") == "1 OK\n2 TRIP ann 1 0,0 1,0\n"
-    expect send("3 REMOVE ann\n4 REMOVE bob\n") == "3 ERR busy\n4 ERR unknown_robot\n"
-    expect send("5 TICK 2\n6 REMOVE ann\n7 PARK bob 1,0\n") == "5 OK\n6 OK\n7 OK\n"
-  })
-}
-
-test "a controller that reconnects can find out what's reserved" with scenarios {
-  with_server(corridor, () => {
-    expect send("1 STATUS\n") == "1 OK 0\n"
-    _ = send("2 PARK bob 4,0\n3 PARK ann 0,0\n4 TRIP ann 2,0\n")
-    expect send("5 TICK 2\n") == "5 OK\n"
-    close("controller")
-    wait(1s)
-
-    expect send("6 STATUS\n") == "6 TRIP ann 1 0,0 1,0 2,0\n6 PARKED bob 4,0\n6 OK 2\n"
-    expect send("7 TICK 3\n8 STATUS\n") == "7 OK\n8 PARKED ann 2,0\n8 PARKED bob 4,0\n8 OK 3\n"
-  })
-}
-
-// `simulate` runs these many times, with the server's tasks in different orders.
-test "of two robots that ask to cross at once, one gives way" with scenarios {
-  with_server("#.#\n...\n#.#\n", () => {
-    expect send("1 PARK ann 0,1\n2 PARK bob 1,0\n") == "1 OK\n2 OK\n"
-    replies = simulate(only: [], () => send("a TRIP ann 2,1\nb TRIP bob 1,2\n"))
-    expect replies == "a TRIP ann 1 0,1 1,1 2,1\nb TRIP bob 2 1,0 1,1 1,2\n"
-      or replies == "b TRIP bob 1 1,0 1,1 1,2\na TRIP ann 2 0,1 1,1 2,1\n"
-  })
-}
-
-test "of three robots that ask for one cell at once, one gets it" with scenarios {
-  with_server(corridor, () => {
-    expect send("1 PARK a 0,0\n2 PARK b 4,0\n3 PARK c 2,1\n") == "1 OK\n2 OK\n3 OK\n"
-    replies = simulate(only: [], () => send("4 TRIP a 2,0\n5 TRIP b 2,0\n6 TRIP c 2,0\n"))
-    expect replies.lines().map(line => line[..1]).sorted() == ["4", "5", "6"]
-    expect replies.count("TRIP") == 1 and replies.count("ERR no_path") == 2
-  })
-}
-
-test "a trip never comes after the reply to the tick at which it departs" with scenarios {
-  with_server(corridor, () => {
-    expect send("1 PARK ann 0,0\n") == "1 OK\n"
-    replies = simulate(only: [], () => send("a TRIP ann 1,0\nt TICK 1\n"))
-    if replies.strip_prefix("t OK\n") is some(trip) {
-      expect trip == "a TRIP ann 2 0,0 1,0\n" or trip == "a TRIP ann 3 0,0 1,0\n"
-    } else {
-      expect replies == "a TRIP ann 1 0,0 1,0\nt OK\n"
-    }
-  })
-}
-
-test "when a cancel races a search, the reservations agree with the replies" with scenarios {
-  with_server(corridor, () => {
-    expect send("1 PARK ann 0,0\n") == "1 OK\n"
-    replies = simulate(only: [], () => send("a TRIP ann 1,0\nc CANCEL ann\n"))
-    if replies == "a ERR canceled\nc OK\n" {
-      expect send("2 PARK bob 1,0\n") == "2 OK\n"
-    } else {
-      expect replies == "a TRIP ann 1 0,0 1,0\nc ERR no_search\n"
-      expect send("2 PARK bob 1,0\n") == "2 ERR reserved\n"
-    }
-  })
-}
-
-test "the next controller gets none of the last one's answers" with scenarios {
-  with_server(corridor, () => {
-    expect send("1 PARK ann 0,0\n") == "1 OK\n"
-    replies = simulate(only: [], () => send("a TRIP ann 1,0\ngoodbye\n"))
-    close("controller")
-    expect send("2 CANCEL ann\n") == "2 ERR no_search\n"
-
-    // The search may have ended first. Either its whole trip is reserved, or nothing is.
-    status = send("3 STATUS\n")
-    if status == "3 PARKED ann 0,0\n3 OK 0\n" {
-      expect replies == "* BYE bad_line\n"
-      expect send("4 PARK bob 1,0\n") == "4 OK\n"
-    } else {
-      expect status == "3 TRIP ann 1 0,0 1,0\n3 OK 0\n"
-      expect send("4 PARK bob 1,0\n") == "4 ERR reserved\n"
-    }
-  })
-}
-
-test "a bad line closes the connection" with scenarios {
-  with_server(corridor, () => {
-    reply = write_bytes("controller", "{each("hello", "x".repeat(300))}\n1 PARK ann 0,0\n", 1s)
-    expect reply.bytes() == "* BYE bad_line\n"
-    expect reply.is_closed()
-  })
-}
-
-test "a line may have 256 bytes, and no more" with scenarios {
-  with_server(corridor, () => {
-    expect send("1 STATUS".pad_end(256) + "\n") == "1 OK 0\n"
-    expect send("2 STATUS".pad_end(257) + "\n") == "* BYE bad_line\n"
-  })
-}
-
-test "there's one controller at a time, and the next one finds the same robots" with scenarios {
-  with_server(corridor, () => {
-    expect send("1 PARK ann 0,0\n") == "1 OK\n"
-    expect write_bytes("second", "1 PARK bob 1,0\n", 10s).bytes() == "* BYE full\n"
-
-    close("controller")
-    wait(1s)
-    expect send("1 PARK ann 0,0\n2 PARK bob 1,0\n") == "1 ERR name_taken\n2 OK\n"
-  })
-}
-
-test "a controller keeps its place for a few seconds before its first call" with scenarios {
-  with_server(corridor, () => {
-    expect send("") == ""
-    expect write_bytes("second", "1 PARK ann 0,0\n", 10s).bytes() == "* BYE full\n"
-    expect send("1 PARK ann 0,0\n") == "1 OK\n"
-  })
-}
-
-test "after five seconds, only a connection that has made a call keeps its place" with scenarios {
-  with_server(corridor, () => {
-    expect send("") == ""
-    wait(6s)
-    expect write_bytes("second", "1 PARK ann 0,0\n", 1s).bytes() == "1 OK\n"
-    expect send("") == "* BYE full\n"
-
-    wait(50s)
-    expect write_bytes("third", "1 PARK bob 1,0\n", 1s).bytes() == "* BYE full\n"
-  })
-}
-
-test "a controller that's silent for a minute makes way for another" with scenarios {
-  with_server(corridor, () => {
-    expect send("1 PARK ann 0,0\n") == "1 OK\n"
-    wait(65s)
-    expect send("") == "* BYE idle\n"
-    expect write_bytes("second", "1 PARK bob 1,0\n", 1s).bytes() == "1 OK\n"
-  })
-}
-
-test "a shutdown doesn't wait for an idle controller" with scenarios {
-  with_server(corridor, () => {
-    expect send("1 PARK ann 0,0\n") == "1 OK\n"
-    since = checkpoint()
-    send_sigterm()
-    expect since.exit_codes() == [0]
-    expect checkpoint().at - since.at < 1000
-    expect send("") == "* BYE shutdown\n"
-  })
-}
-
-test "a floor that's missing or isn't valid ends the server" with scenarios {
-  (file, complaint) = each(
-    ("missing.txt", "missing.txt"),
-    ("uneven.txt", "line 2 of the floor isn't as long as the first"),
-  )
-  scenarios.run(main, autostart: false, files: [("uneven.txt", "..\n.\n".bytes)], () => {
-    outcome = run_command("--listen 127.0.0.1:8090 --floor {file}")
-    expect outcome.exit_code == 1 and outcome.stdout == ""
-    expect outcome.stderr.contains(complaint)
-  })
-}
-
-// ## Trips with stops
-
-const crossing = "#.#\n...\n#.#\n"
-
-// Makes a call, and returns its reply without the tags.
-fn ask(call: Str) -> Text {
-  send("t {call}\n").lines().map(line => line.trim_prefix("t ")).join("\n")
-}
+// ## Stops
 
 test "a trip with a stop is one trip, whose line STATUS gives until it ends" with scenarios {
   with_server("......", () => {
@@ -250,27 +173,6 @@ test "two robots use a station one after another" with scenarios {
     expect ask("TICK 4") == "OK" and ask("RELEASE b") == "OK"
     expect ask("TICK 5") == "OK" and ask("PARK c 1,1") == "ERR reserved"
     expect ask("TICK 6") == "OK" and ask("PARK c 1,1") == "OK"
-  })
-}
-
-test "README.md's robots share their station, and are delayed, as it shows" with scenarios {
-  with_server("..........\n.###..###.\n".repeat(2) + "..........", () => {
-    expect ask("PARK ann 2,2") == "OK" and ask("PARK bob 4,1") == "OK"
-    expect ask("TRIP ann 4,2:3 6,2") == "TRIP ann 1 2,2 3,2 4,2 4,2 4,2 4,2 5,2 6,2 STOPS 3"
-    expect ask("TRIP bob 4,2:3 4,3") == "TRIP bob 6 4,1 4,2 4,2 4,2 4,2 4,3 STOPS 7"
-
-    expect ask("TICK 5") == "OK" and ask("DELAY ann 2") == "ERR reserved"
-    expect ask("DELAY bob 2") == "TRIP bob 8 4,1 4,2 4,2 4,2 4,2 4,3 STOPS 9"
-    expect ask("DELAY ann 2") == "TRIP ann 1 2,2 3,2 4,2 4,2 4,2 4,2 4,2 4,2 5,2 6,2 STOPS 3"
-  })
-}
-
-test "two robots that ask for a station at once both get their stay, in turn" with scenarios {
-  with_server(crossing, () => {
-    expect ask("PARK a 0,1") == "OK" and ask("PARK b 1,0") == "OK"
-    replies = simulate(only: [], () => send("a TRIP a 1,1:1 2,1\nb TRIP b 1,1:1 1,2\n"))
-    expect replies == "a TRIP a 1 0,1 1,1 1,1 2,1 STOPS 2\nb TRIP b 3 1,0 1,1 1,1 1,2 STOPS 4\n"
-      or replies == "b TRIP b 1 1,0 1,1 1,1 1,2 STOPS 2\na TRIP a 3 0,1 1,1 1,1 2,1 STOPS 4\n"
   })
 }
 
@@ -339,11 +241,6 @@ test "a trip that can't be made whole is refused, and reserves nothing" with sce
     expect ask("STATUS") == "PARKED a 0,0\nPARKED b 3,0\nOK 0"
     expect ask("TRIP a 1,0:9998 2,0") == "TRIP a 1 0,0 {"1,0 ".repeat(9999)}2,0 STOPS 2"
   })
-}
-
-test "a stop that's badly written, or in the goal's place, is a bad line" with scenarios {
-  rest = each("1,0:2", "1,0 2,0", "1,0: 2,0", "1,0:-1 2,0", "1,0:1000000000000001 2,0")
-  with_server("...", () => { expect ask("TRIP a {rest}") == "* BYE bad_line" })
 }
 
 // ## Delays
@@ -437,15 +334,6 @@ test "a delayed path may last 10,000 ticks, and no more" with scenarios {
   })
 }
 
-test "a delay of 10,000 ticks is granted, and one out of range is a bad line" with scenarios {
-  rest = each("", " 0", " -1", " 10001", " 1 2")
-  with_server("...", () => {
-    expect ask("PARK a 0,0") == "OK" and ask("TRIP a 2,0") == "TRIP a 1 0,0 1,0 2,0"
-    expect ask("DELAY a 10000") == "TRIP a 10001 0,0 1,0 2,0"
-    expect ask("DELAY a{rest}") == "* BYE bad_line"
-  })
-}
-
 test "a robot can't be held if another is close behind, unless that's held first" with scenarios {
   with_server(".....", () => {
     expect ask("PARK a 1,0") == "OK" and ask("PARK b 0,0") == "OK"
@@ -458,99 +346,89 @@ test "a robot can't be held if another is close behind, unless that's held first
   })
 }
 
-test "when a delay races another robot's search, just one gets the crossing" with scenarios {
-  with_server(crossing, () => {
-    expect ask("PARK a 0,1") == "OK" and ask("PARK b 1,0") == "OK"
-    expect ask("TRIP a 2,1") == "TRIP a 1 0,1 1,1 2,1"
-    replies = simulate(only: [], () => send("b TRIP b 1,2\nd DELAY a 1\n"))
-    expect replies == "b TRIP b 2 1,0 1,1 1,2\nd ERR reserved\n"
-      or replies == "d TRIP a 2 0,1 1,1 2,1\nb TRIP b 1 1,0 1,1 1,2\n"
+// ## Lines
+
+test "a bad line closes the connection" with scenarios {
+  with_server(corridor, () => {
+    reply = write_bytes("controller", "{each("hello", "x".repeat(300))}\n1 PARK ann 0,0\n", 1s)
+    expect reply.bytes() == "* BYE bad_line\n"
+    expect reply.is_closed()
   })
 }
 
-test "when a delay races its own robot's search, the last TRIP line stands" with scenarios {
+test "a line may have 256 bytes, and no more" with scenarios {
+  with_server(corridor, () => {
+    expect send("1 STATUS".pad_end(256) + "\n") == "1 OK 0\n"
+    expect send("2 STATUS".pad_end(257) + "\n") == "* BYE bad_line\n"
+  })
+}
+
+test "a stop that's badly written, or in the goal's place, is a bad line" with scenarios {
+  rest = each("1,0:2", "1,0 2,0", "1,0: 2,0", "1,0:-1 2,0", "1,0:1000000000000001 2,0")
+  with_server("...", () => { expect ask("TRIP a {rest}") == "* BYE bad_line" })
+}
+
+test "a delay of 10,000 ticks is granted, and one out of range is a bad line" with scenarios {
+  rest = each("", " 0", " -1", " 10001", " 1 2")
   with_server("...", () => {
-    expect ask("PARK a 0,0") == "OK"
-    replies = simulate(only: [], () => send("a TRIP a 1,0\nd DELAY a 1\n"))
-    if replies == "d ERR no_trip\na TRIP a 1 0,0 1,0\n" {
-      expect ask("STATUS") == "TRIP a 1 0,0 1,0\nOK 0"
-    } else {
-      expect replies == "a TRIP a 1 0,0 1,0\nd TRIP a 2 0,0 1,0\n"
-      expect ask("STATUS") == "TRIP a 2 0,0 1,0\nOK 0"
-    }
+    expect ask("PARK a 0,0") == "OK" and ask("TRIP a 2,0") == "TRIP a 1 0,0 1,0 2,0"
+    expect ask("DELAY a 10000") == "TRIP a 10001 0,0 1,0 2,0"
+    expect ask("DELAY a{rest}") == "* BYE bad_line"
   })
 }
 
-// ## Searches that take a while
+// ## Connections
 
-// Each search goes by its robot's name.
-type SearchLog { begun: List<Text> = [], ended: Set<Text> = Set() }
+test "a controller that reconnects can find out what's reserved" with scenarios {
+  with_server(corridor, () => {
+    expect send("1 STATUS\n") == "1 OK 0\n"
+    _ = send("2 PARK bob 4,0\n3 PARK ann 0,0\n4 TRIP ann 2,0\n")
+    expect send("5 TICK 2\n") == "5 OK\n"
+    close("controller")
+    wait(1s)
 
-fn SearchLog.begin(edit self, robot: Str) { @begun.push(robot) }
-fn SearchLog.begun_so_far(self) -> Text { @begun.join(" ") }
-fn SearchLog.may_end(self, robot: Str) -> Bool { @ended.has(robot) }
-
-const search_ended = tasks.Notify.new()
-
-fn SearchLog.end(edit self, robot: Str) {
-  @ended.add(robot)
-  search_ended.wake_all()
-}
-
-shared port Searches = SearchLog { begin, begun_so_far, may_end, end }
-
-// Work takes no time in a scene, so this holds the real planner back until `Searches.end`.
-data SlowPlanner {}
-
-SlowPlanner is Planning {
-  fn plan(self, job: Job) -> Planning.plan {
-    Searches.begin(job.search.robot)
-    if not search_ended.wait_until(() => Searches.may_end(job.search.robot)) { return :canceled }
-    Planning.plan(job)
-  }
-}
-
-// Robots a to j each have a column of their own, and ask in that order to go down it.
-fn with_ten_searches(scenario: fn()) {
-  with_server("..........\n..........\n", () => {
-    robots = "a b c d e f g h i j".words().list()
-    for x, robot in robots { expect send("p PARK {robot} {x},0\n") == "p OK\n" }
-
-    for x, robot in robots { expect send("{robot} TRIP {robot} {x},1\n") == "" }
-
-    scenario()
+    expect send("6 STATUS\n") == "6 TRIP ann 1 0,0 1,0 2,0\n6 PARKED bob 4,0\n6 OK 2\n"
+    expect send("7 TICK 3\n8 STATUS\n") == "7 OK\n8 PARKED ann 2,0\n8 PARKED bob 4,0\n8 OK 3\n"
   })
 }
 
-test "eight searches run at once, and the oldest goes next"
-    with scenarios, Searches = SearchLog {}, Planning = SlowPlanner {} {
-  with_ten_searches(() => {
-    expect Searches.begun_so_far() == "a b c d e f g h"
-    Searches.end("c")
-    expect send("") == "c TRIP c 1 2,0 2,1\n"
-    expect Searches.begun_so_far() == "a b c d e f g h i"
+test "there's one controller at a time, and the next one finds the same robots" with scenarios {
+  with_server(corridor, () => {
+    expect send("1 PARK ann 0,0\n") == "1 OK\n"
+    expect write_bytes("second", "1 PARK bob 1,0\n", 10s).bytes() == "* BYE full\n"
+
+    close("controller")
+    wait(1s)
+    expect send("1 PARK ann 0,0\n2 PARK bob 1,0\n") == "1 ERR name_taken\n2 OK\n"
   })
 }
 
-test "a canceled search gives up its place at once"
-    with scenarios, Searches = SearchLog {}, Planning = SlowPlanner {} {
-  with_ten_searches(() => {
-    expect send("1 CANCEL c\n") == "c ERR canceled\n1 OK\n"
-    expect Searches.begun_so_far() == "a b c d e f g h i"
-    Searches.end("c")
-    Searches.end("i")
-    expect send("") == "i TRIP i 1 8,0 8,1\n"
-    expect send("2 PARK k 2,1\n") == "2 OK\n"
+test "a controller keeps its place for a few seconds before its first call" with scenarios {
+  with_server(corridor, () => {
+    expect send("") == ""
+    expect write_bytes("second", "1 PARK ann 0,0\n", 10s).bytes() == "* BYE full\n"
+    expect send("1 PARK ann 0,0\n") == "1 OK\n"
   })
 }
 
-test "a search that's canceled in line never begins"
-    with scenarios, Searches = SearchLog {}, Planning = SlowPlanner {} {
-  with_ten_searches(() => {
-    expect send("1 CANCEL i\n") == "i ERR canceled\n1 OK\n"
-    expect Searches.begun_so_far() == "a b c d e f g h"
-    expect send("2 CANCEL a\n") == "a ERR canceled\n2 OK\n"
-    expect Searches.begun_so_far() == "a b c d e f g h j"
+test "after five seconds, only a connection that has made a call keeps its place" with scenarios {
+  with_server(corridor, () => {
+    expect send("") == ""
+    wait(6s)
+    expect write_bytes("second", "1 PARK ann 0,0\n", 1s).bytes() == "1 OK\n"
+    expect send("") == "* BYE full\n"
+
+    wait(50s)
+    expect write_bytes("third", "1 PARK bob 1,0\n", 1s).bytes() == "* BYE full\n"
+  })
+}
+
+test "a controller that's silent for a minute makes way for another" with scenarios {
+  with_server(corridor, () => {
+    expect send("1 PARK ann 0,0\n") == "1 OK\n"
+    wait(65s)
+    expect send("") == "* BYE idle\n"
+    expect write_bytes("second", "1 PARK bob 1,0\n", 1s).bytes() == "1 OK\n"
   })
 }
 
@@ -611,9 +489,141 @@ test "closing only the sending side cancels the searches, and keeps the trips"
   })
 }
 
+// ## Calls that race
+//
+// `simulate` runs these many times, with the server's tasks in different orders.
+
+test "of two robots that ask to cross at once, one gives way" with scenarios {
+  with_server(crossing, () => {
+    expect send("1 PARK ann 0,1\n2 PARK bob 1,0\n") == "1 OK\n2 OK\n"
+    replies = simulate(only: [], () => send("a TRIP ann 2,1\nb TRIP bob 1,2\n"))
+    expect replies == "a TRIP ann 1 0,1 1,1 2,1\nb TRIP bob 2 1,0 1,1 1,2\n"
+      or replies == "b TRIP bob 1 1,0 1,1 1,2\na TRIP ann 2 0,1 1,1 2,1\n"
+  })
+}
+
+test "of three robots that ask for one cell at once, one gets it" with scenarios {
+  with_server(corridor, () => {
+    expect send("1 PARK a 0,0\n2 PARK b 4,0\n3 PARK c 2,1\n") == "1 OK\n2 OK\n3 OK\n"
+    replies = simulate(only: [], () => send("4 TRIP a 2,0\n5 TRIP b 2,0\n6 TRIP c 2,0\n"))
+    expect replies.lines().map(line => line[..1]).sorted() == ["4", "5", "6"]
+    expect replies.count("TRIP") == 1 and replies.count("ERR no_path") == 2
+  })
+}
+
+test "two robots that ask for a station at once both get their stay, in turn" with scenarios {
+  with_server(crossing, () => {
+    expect ask("PARK a 0,1") == "OK" and ask("PARK b 1,0") == "OK"
+    replies = simulate(only: [], () => send("a TRIP a 1,1:1 2,1\nb TRIP b 1,1:1 1,2\n"))
+    expect replies == "a TRIP a 1 0,1 1,1 1,1 2,1 STOPS 2\nb TRIP b 3 1,0 1,1 1,1 1,2 STOPS 4\n"
+      or replies == "b TRIP b 1 1,0 1,1 1,1 1,2 STOPS 2\na TRIP a 3 0,1 1,1 1,1 2,1 STOPS 4\n"
+  })
+}
+
+test "a trip never comes after the reply to the tick at which it departs" with scenarios {
+  with_server(corridor, () => {
+    expect send("1 PARK ann 0,0\n") == "1 OK\n"
+    replies = simulate(only: [], () => send("a TRIP ann 1,0\nt TICK 1\n"))
+    if replies.strip_prefix("t OK\n") is some(trip) {
+      expect trip == "a TRIP ann 2 0,0 1,0\n" or trip == "a TRIP ann 3 0,0 1,0\n"
+    } else {
+      expect replies == "a TRIP ann 1 0,0 1,0\nt OK\n"
+    }
+  })
+}
+
+test "when a cancel races a search, the reservations agree with the replies" with scenarios {
+  with_server(corridor, () => {
+    expect send("1 PARK ann 0,0\n") == "1 OK\n"
+    replies = simulate(only: [], () => send("a TRIP ann 1,0\nc CANCEL ann\n"))
+    if replies == "a ERR canceled\nc OK\n" {
+      expect send("2 PARK bob 1,0\n") == "2 OK\n"
+    } else {
+      expect replies == "a TRIP ann 1 0,0 1,0\nc ERR no_search\n"
+      expect send("2 PARK bob 1,0\n") == "2 ERR reserved\n"
+    }
+  })
+}
+
+test "when a delay races another robot's search, just one gets the crossing" with scenarios {
+  with_server(crossing, () => {
+    expect ask("PARK a 0,1") == "OK" and ask("PARK b 1,0") == "OK"
+    expect ask("TRIP a 2,1") == "TRIP a 1 0,1 1,1 2,1"
+    replies = simulate(only: [], () => send("b TRIP b 1,2\nd DELAY a 1\n"))
+    expect replies == "b TRIP b 2 1,0 1,1 1,2\nd ERR reserved\n"
+      or replies == "d TRIP a 2 0,1 1,1 2,1\nb TRIP b 1 1,0 1,1 1,2\n"
+  })
+}
+
+test "when a delay races its own robot's search, the last TRIP line stands" with scenarios {
+  with_server("...", () => {
+    expect ask("PARK a 0,0") == "OK"
+    replies = simulate(only: [], () => send("a TRIP a 1,0\nd DELAY a 1\n"))
+    if replies == "d ERR no_trip\na TRIP a 1 0,0 1,0\n" {
+      expect ask("STATUS") == "TRIP a 1 0,0 1,0\nOK 0"
+    } else {
+      expect replies == "a TRIP a 1 0,0 1,0\nd TRIP a 2 0,0 1,0\n"
+      expect ask("STATUS") == "TRIP a 2 0,0 1,0\nOK 0"
+    }
+  })
+}
+
+test "the next controller gets none of the last one's answers" with scenarios {
+  with_server(corridor, () => {
+    expect send("1 PARK ann 0,0\n") == "1 OK\n"
+    replies = simulate(only: [], () => send("a TRIP ann 1,0\ngoodbye\n"))
+    close("controller")
+    expect send("2 CANCEL ann\n") == "2 ERR no_search\n"
+
+    // The search may have ended first. Either its whole trip is reserved, or nothing is.
+    status = send("3 STATUS\n")
+    if status == "3 PARKED ann 0,0\n3 OK 0\n" {
+      expect replies == "* BYE bad_line\n"
+      expect send("4 PARK bob 1,0\n") == "4 OK\n"
+    } else {
+      expect status == "3 TRIP ann 1 0,0 1,0\n3 OK 0\n"
+      expect send("4 PARK bob 1,0\n") == "4 ERR reserved\n"
+    }
+  })
+}
+
+// ## Searches that take a while
+
+test "eight searches run at once, and the oldest goes next"
+    with scenarios, Searches = SearchLog {}, Planning = SlowPlanner {} {
+  with_ten_searches(() => {
+    expect Searches.begun_so_far() == "a b c d e f g h"
+    Searches.end("c")
+    expect send("") == "c TRIP c 1 2,0 2,1\n"
+    expect Searches.begun_so_far() == "a b c d e f g h i"
+  })
+}
+
+test "a canceled search gives up its place at once"
+    with scenarios, Searches = SearchLog {}, Planning = SlowPlanner {} {
+  with_ten_searches(() => {
+    expect send("1 CANCEL c\n") == "c ERR canceled\n1 OK\n"
+    expect Searches.begun_so_far() == "a b c d e f g h i"
+    Searches.end("c")
+    Searches.end("i")
+    expect send("") == "i TRIP i 1 8,0 8,1\n"
+    expect send("2 PARK k 2,1\n") == "2 OK\n"
+  })
+}
+
+test "a search that's canceled in line never begins"
+    with scenarios, Searches = SearchLog {}, Planning = SlowPlanner {} {
+  with_ten_searches(() => {
+    expect send("1 CANCEL i\n") == "i ERR canceled\n1 OK\n"
+    expect Searches.begun_so_far() == "a b c d e f g h"
+    expect send("2 CANCEL a\n") == "a ERR canceled\n2 OK\n"
+    expect Searches.begun_so_far() == "a b c d e f g h j"
+  })
+}
+
 test "a plan that's spoiled during its search is planned again before it's answered"
     with scenarios, Searches = SearchLog {}, Planning = SlowPlanner {} {
-  with_server("#.#\n...\n#.#\n", () => {
+  with_server(crossing, () => {
     expect send("1 PARK ann 0,1\n2 PARK bob 1,0\n") == "1 OK\n2 OK\n"
     expect send("a TRIP ann 2,1\n") + send("b TRIP bob 1,2\n") == ""
     Searches.end("bob")
@@ -636,33 +646,7 @@ test "canceling a trip with stops ends its whole search"
   })
 }
 
-test "a shutdown doesn't wait for searches"
-    with scenarios, Searches = SearchLog {}, Planning = SlowPlanner {} {
-  with_ten_searches(() => {
-    since = checkpoint()
-    send_sigterm()
-    expect since.exit_codes() == [0]
-    expect checkpoint().at - since.at < 1000
-    expect send("") == "* BYE shutdown\n"
-  })
-}
-
 // ## Searches that fail
-
-// Has a bug for each of these robots, and plans properly for the rest.
-data FaultyPlanner {}
-
-FaultyPlanner is Planning {
-  fn plan(self, job: Job) -> Planning.plan {
-    match job.search.robot {
-      "panics" => panic("a bug in the planner")
-      "stops_short" => :ok(trip(5, "0,0 1,0"))
-      "too_soon" => :ok(trip(4, "0,0 1,0 2,0"))
-      "jumps" => :ok(trip(5, "0,0 2,0"))
-      else => Planning.plan(job)
-    }
-  }
-}
 
 test "a search that panics or plans wrongly is answered, and reserves nothing"
     with scenarios, Planning = FaultyPlanner {} {
@@ -698,5 +682,41 @@ test "whichever task is stopped, a trip's answer agrees with the reservations" w
     // The answer is lost only if it's the connection's own task that was stopped.
     answer = if is_granted { "a TRIP ann 1 0,0 1,0\n" } else { "a ERR search_failed\n" }
     expect reply.bytes() == answer or (reply.is_closed() and reply.bytes().is_empty())
+  })
+}
+
+// ## Starting and stopping
+
+test "a floor that's missing or isn't valid ends the server" with scenarios {
+  (file, complaint) = each(
+    ("missing.txt", "missing.txt"),
+    ("uneven.txt", "line 2 of the floor isn't as long as the first"),
+  )
+  scenarios.run(main, autostart: false, files: [("uneven.txt", "..\n.\n".bytes)], () => {
+    outcome = run_command("--listen 127.0.0.1:8090 --floor {file}")
+    expect outcome.exit_code == 1 and outcome.stdout == ""
+    expect outcome.stderr.contains(complaint)
+  })
+}
+
+test "a shutdown doesn't wait for an idle controller" with scenarios {
+  with_server(corridor, () => {
+    expect send("1 PARK ann 0,0\n") == "1 OK\n"
+    since = checkpoint()
+    send_sigterm()
+    expect since.exit_codes() == [0]
+    expect checkpoint().at - since.at < 1000
+    expect send("") == "* BYE shutdown\n"
+  })
+}
+
+test "a shutdown doesn't wait for searches"
+    with scenarios, Searches = SearchLog {}, Planning = SlowPlanner {} {
+  with_ten_searches(() => {
+    since = checkpoint()
+    send_sigterm()
+    expect since.exit_codes() == [0]
+    expect checkpoint().at - since.at < 1000
+    expect send("") == "* BYE shutdown\n"
   })
 }
