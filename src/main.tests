@@ -24,12 +24,23 @@ fn with_server(drawing: Str, scenario: fn()) {
   )
 }
 
-// Sends text on the controller's connection, and returns what arrives within a second.
+// Sends text on the controller's connection, and returns what arrives within a second. It's for
+// tests in which tags or exact bytes matter, and the rest use `ask`.
 fn send(text: Str) -> Text { write_bytes("controller", text, 1s).bytes().utf8_lossy() }
 
-// Makes a call, and returns its reply without the tags.
+// Makes a call, and returns its reply without the tags or the last newline.
 fn ask(call: Str) -> Text {
-  send("t {call}\n").lines().map(line => line.trim_prefix("t ")).join("\n")
+  reply = send("t {call}\n")
+  lines = reply.lines()
+  expect reply == lines.map(line => "{line}\n").join("")
+  expect lines.all(line => line.starts_with("t ") or line.starts_with("* BYE "))
+  lines.map(line => line.trim_prefix("t ")).join("\n")
+}
+
+// Hangs up, and lets the server notice. The next call opens a new connection.
+fn hang_up() {
+  close("controller")
+  wait(1s)
 }
 
 // ## Planners that are slow or faulty
@@ -65,7 +76,7 @@ SlowPlanner is Planning {
 fn with_ten_searches(scenario: fn()) {
   with_server("..........\n..........\n", () => {
     robots = "a b c d e f g h i j".words().list()
-    for x, robot in robots { expect send("p PARK {robot} {x},0\n") == "p OK\n" }
+    for x, robot in robots { expect ask("PARK {robot} {x},0") == "OK" }
 
     for x, robot in robots { expect send("{robot} TRIP {robot} {x},1\n") == "" }
 
@@ -106,18 +117,18 @@ test "README.md's robots share their station, and are delayed, as it shows" with
 
 test "a robot is parked on an open cell that nobody has" with scenarios {
   with_server(corridor, () => {
-    expect send("1 PARK ann 0,0\n2 PARK bob 2,1\n") == "1 OK\n2 OK\n"
-    expect send("3 PARK ann 1,0\n") == "3 ERR name_taken\n"
-    expect send("4 PARK cy 0,0\n") == "4 ERR reserved\n"
-    expect send("5 PARK cy 0,1\n6 PARK cy 5,0\n") == "5 ERR not_floor\n6 ERR not_floor\n"
+    expect ask("PARK ann 0,0") == "OK" and ask("PARK bob 2,1") == "OK"
+    expect ask("PARK ann 1,0") == "ERR name_taken"
+    expect ask("PARK cy 0,0") == "ERR reserved"
+    expect ask("PARK cy 0,1") == "ERR not_floor" and ask("PARK cy 5,0") == "ERR not_floor"
   })
 }
 
 test "a robot that's removed frees its cell, but one with a trip can't be" with scenarios {
   with_server(corridor, () => {
-    expect send("1 PARK ann 0,0\n2 TRIP ann 1,0\n") == "1 OK\n2 TRIP ann 1 0,0 1,0\n"
-    expect send("3 REMOVE ann\n4 REMOVE bob\n") == "3 ERR busy\n4 ERR unknown_robot\n"
-    expect send("5 TICK 2\n6 REMOVE ann\n7 PARK bob 1,0\n") == "5 OK\n6 OK\n7 OK\n"
+    expect ask("PARK ann 0,0") == "OK" and ask("TRIP ann 1,0") == "TRIP ann 1 0,0 1,0"
+    expect ask("REMOVE ann") == "ERR busy" and ask("REMOVE bob") == "ERR unknown_robot"
+    expect ask("TICK 2") == "OK" and ask("REMOVE ann") == "OK" and ask("PARK bob 1,0") == "OK"
   })
 }
 
@@ -125,26 +136,26 @@ test "a robot that's removed frees its cell, but one with a trip can't be" with 
 
 test "a trip is answered with a timed path, and can be given back until it starts" with scenarios {
   with_server(corridor, () => {
-    expect send("1 PARK ann 0,0\n2 TRIP ann 2,1\n") == "1 OK\n2 TRIP ann 1 0,0 1,0 2,0 2,1\n"
-    expect send("3 PARK bob 2,1\n") == "3 ERR reserved\n"
-    expect send("4 RELEASE ann\n5 PARK bob 2,1\n") == "4 OK\n5 OK\n"
-    expect send("6 TRIP ann 2,1\n") == "6 ERR no_path\n"
+    expect ask("PARK ann 0,0") == "OK" and ask("TRIP ann 2,1") == "TRIP ann 1 0,0 1,0 2,0 2,1"
+    expect ask("PARK bob 2,1") == "ERR reserved"
+    expect ask("RELEASE ann") == "OK" and ask("PARK bob 2,1") == "OK"
+    expect ask("TRIP ann 2,1") == "ERR no_path"
 
-    expect send("7 TRIP ann 1,0 20\n") == "7 TRIP ann 20 0,0 1,0\n"
-    expect send("8 TICK 20\n9 RELEASE ann\n") == "8 OK\n9 ERR started\n"
-    expect send("10 TICK 19\n") == "10 ERR past_tick\n"
+    expect ask("TRIP ann 1,0 20") == "TRIP ann 20 0,0 1,0"
+    expect ask("TICK 20") == "OK" and ask("RELEASE ann") == "ERR started"
+    expect ask("TICK 19") == "ERR past_tick"
   })
 }
 
 test "a trip at the last tick that can be named holds its cells until then" with scenarios {
   last = 1_000_000_000_000_000
   with_server(corridor, () => {
-    expect send("1 PARK ann 0,0\n2 TRIP ann 2,0 {last}\n")
-      == "1 OK\n2 TRIP ann {last} 0,0 1,0 2,0\n"
-    expect send("3 PARK bob 1,0\n4 PARK bob 2,1\n") == "3 ERR reserved\n4 OK\n"
-    expect send("5 TRIP bob 1,0\n") == "5 ERR no_path\n"
-    expect send("6 TICK {last}\n7 RELEASE ann\n") == "6 OK\n7 ERR started\n"
-    expect send("8 TRIP bob 2,1\n") == "8 TRIP bob {last + 1} 2,1\n"
+    expect ask("PARK ann 0,0") == "OK"
+    expect ask("TRIP ann 2,0 {last}") == "TRIP ann {last} 0,0 1,0 2,0"
+    expect ask("PARK bob 1,0") == "ERR reserved" and ask("PARK bob 2,1") == "OK"
+    expect ask("TRIP bob 1,0") == "ERR no_path"
+    expect ask("TICK {last}") == "OK" and ask("RELEASE ann") == "ERR started"
+    expect ask("TRIP bob 2,1") == "TRIP bob {last + 1} 2,1"
   })
 }
 
@@ -157,8 +168,7 @@ test "a trip with a stop is one trip, whose line STATUS gives until it ends" wit
     expect ask("TICK 4") == "OK"
     expect ask("RELEASE a") == "ERR started" and ask("TRIP a 0,0") == "ERR busy"
     expect ask("TICK 7") == "OK"
-    close("controller")
-    wait(1s)
+    hang_up()
 
     expect ask("STATUS") == "{granted}\nOK 7"
     expect ask("TICK 8") == "OK" and ask("STATUS") == "PARKED a 5,0\nOK 8"
@@ -251,8 +261,7 @@ test "a robot is held at a station, and is busy until its new path ends" with sc
     delayed = "TRIP a 1 0,0 1,0 2,0 2,0 2,0 2,0 2,0 2,0 3,0 4,0 5,0 STOPS 3"
     expect ask("TICK 4") == "OK" and ask("DELAY a 3") == delayed
     expect ask("TICK 10") == "OK"
-    close("controller")
-    wait(1s)
+    hang_up()
 
     expect ask("STATUS") == "{delayed}\nOK 10" and ask("REMOVE a") == "ERR busy"
     expect ask("TICK 11") == "OK" and ask("STATUS") == "PARKED a 5,0\nOK 11"
@@ -348,6 +357,15 @@ test "a robot can't be held if another is close behind, unless that's held first
 
 // ## Lines
 
+test "calls may be sent together, and each line of a reply has its call's tag" with scenarios {
+  with_server(corridor, () => {
+    expect send("1 PARK ann 0,0\n2 PARK ann 1,0\n3 TRIP ann 2,1\n")
+      == "1 OK\n2 ERR name_taken\n3 TRIP ann 1 0,0 1,0 2,0 2,1\n"
+    expect send("4 TICK 1\n5 PARK bob 4,0\nall STATUS\n")
+      == "4 OK\n5 OK\nall TRIP ann 1 0,0 1,0 2,0 2,1\nall PARKED bob 4,0\nall OK 1\n"
+  })
+}
+
 test "a bad line closes the connection" with scenarios {
   with_server(corridor, () => {
     reply = write_bytes("controller", "{each("hello", "x".repeat(300))}\n1 PARK ann 0,0\n", 1s)
@@ -381,25 +399,24 @@ test "a delay of 10,000 ticks is granted, and one out of range is a bad line" wi
 
 test "a controller that reconnects can find out what's reserved" with scenarios {
   with_server(corridor, () => {
-    expect send("1 STATUS\n") == "1 OK 0\n"
-    _ = send("2 PARK bob 4,0\n3 PARK ann 0,0\n4 TRIP ann 2,0\n")
-    expect send("5 TICK 2\n") == "5 OK\n"
-    close("controller")
-    wait(1s)
+    expect ask("STATUS") == "OK 0"
+    expect ask("PARK bob 4,0") == "OK" and ask("PARK ann 0,0") == "OK"
+    expect ask("TRIP ann 2,0") == "TRIP ann 1 0,0 1,0 2,0"
+    expect ask("TICK 2") == "OK"
+    hang_up()
 
-    expect send("6 STATUS\n") == "6 TRIP ann 1 0,0 1,0 2,0\n6 PARKED bob 4,0\n6 OK 2\n"
-    expect send("7 TICK 3\n8 STATUS\n") == "7 OK\n8 PARKED ann 2,0\n8 PARKED bob 4,0\n8 OK 3\n"
+    expect ask("STATUS") == "TRIP ann 1 0,0 1,0 2,0\nPARKED bob 4,0\nOK 2"
+    expect ask("TICK 3") == "OK" and ask("STATUS") == "PARKED ann 2,0\nPARKED bob 4,0\nOK 3"
   })
 }
 
 test "there's one controller at a time, and the next one finds the same robots" with scenarios {
   with_server(corridor, () => {
-    expect send("1 PARK ann 0,0\n") == "1 OK\n"
+    expect ask("PARK ann 0,0") == "OK"
     expect write_bytes("second", "1 PARK bob 1,0\n", 10s).bytes() == "* BYE full\n"
 
-    close("controller")
-    wait(1s)
-    expect send("1 PARK ann 0,0\n2 PARK bob 1,0\n") == "1 ERR name_taken\n2 OK\n"
+    hang_up()
+    expect ask("PARK ann 0,0") == "ERR name_taken" and ask("PARK bob 1,0") == "OK"
   })
 }
 
@@ -407,7 +424,7 @@ test "a controller keeps its place for a few seconds before its first call" with
   with_server(corridor, () => {
     expect send("") == ""
     expect write_bytes("second", "1 PARK ann 0,0\n", 10s).bytes() == "* BYE full\n"
-    expect send("1 PARK ann 0,0\n") == "1 OK\n"
+    expect ask("PARK ann 0,0") == "OK"
   })
 }
 
@@ -425,7 +442,7 @@ test "after five seconds, only a connection that has made a call keeps its place
 
 test "a controller that's silent for a minute makes way for another" with scenarios {
   with_server(corridor, () => {
-    expect send("1 PARK ann 0,0\n") == "1 OK\n"
+    expect ask("PARK ann 0,0") == "OK"
     wait(65s)
     expect send("") == "* BYE idle\n"
     expect write_bytes("second", "1 PARK bob 1,0\n", 1s).bytes() == "1 OK\n"
@@ -449,21 +466,20 @@ test "however a connection ends, its searches reserve nothing, and its trips sta
       }
     }
 
-    close("controller")
-    wait(1s)
+    hang_up()
 
     // Eight searches were running, and j's was in line. Now j is free to ask, and gets a place.
     Searches.end("j")
-    expect send("1 TRIP j 9,1\n") == "1 TRIP j 1 9,0 9,1\n"
-    expect send("2 RELEASE j\n") == "2 OK\n"
+    expect ask("TRIP j 9,1") == "TRIP j 1 9,0 9,1"
+    expect ask("RELEASE j") == "OK"
 
     robots = "b c d e f g h i j".words().list()
     for robot in robots { Searches.end(robot) }
 
     expect send("") == ""
-    parked = List.filled_by(robots.size, i => "3 PARKED {robots[i]} {i + 1},0\n").join("")
-    expect send("3 STATUS\n") == "3 TRIP a 1 0,0 0,1\n{parked}3 OK 0\n"
-    expect send("4 PARK k 0,1\n5 PARK k 1,1\n") == "4 ERR reserved\n5 OK\n"
+    parked = List.filled_by(robots.size, i => "PARKED {robots[i]} {i + 1},0\n").join("")
+    expect ask("STATUS") == "TRIP a 1 0,0 0,1\n{parked}OK 0"
+    expect ask("PARK k 0,1") == "ERR reserved" and ask("PARK k 1,1") == "OK"
   })
 }
 
@@ -484,8 +500,8 @@ test "closing only the sending side cancels the searches, and keeps the trips"
     Searches.end("bob")
     wait(1s)
     expect socket.next() is none
-    expect send("3 CANCEL bob\n") == "3 ERR no_search\n"
-    expect send("4 STATUS\n") == "4 TRIP ann 1 0,0 1,0\n4 PARKED bob 4,0\n4 OK 0\n"
+    expect ask("CANCEL bob") == "ERR no_search"
+    expect ask("STATUS") == "TRIP ann 1 0,0 1,0\nPARKED bob 4,0\nOK 0"
   })
 }
 
@@ -495,7 +511,7 @@ test "closing only the sending side cancels the searches, and keeps the trips"
 
 test "of two robots that ask to cross at once, one gives way" with scenarios {
   with_server(crossing, () => {
-    expect send("1 PARK ann 0,1\n2 PARK bob 1,0\n") == "1 OK\n2 OK\n"
+    expect ask("PARK ann 0,1") == "OK" and ask("PARK bob 1,0") == "OK"
     replies = simulate(only: [], () => send("a TRIP ann 2,1\nb TRIP bob 1,2\n"))
     expect replies == "a TRIP ann 1 0,1 1,1 2,1\nb TRIP bob 2 1,0 1,1 1,2\n"
       or replies == "b TRIP bob 1 1,0 1,1 1,2\na TRIP ann 2 0,1 1,1 2,1\n"
@@ -504,7 +520,7 @@ test "of two robots that ask to cross at once, one gives way" with scenarios {
 
 test "of three robots that ask for one cell at once, one gets it" with scenarios {
   with_server(corridor, () => {
-    expect send("1 PARK a 0,0\n2 PARK b 4,0\n3 PARK c 2,1\n") == "1 OK\n2 OK\n3 OK\n"
+    expect ask("PARK a 0,0") == "OK" and ask("PARK b 4,0") == "OK" and ask("PARK c 2,1") == "OK"
     replies = simulate(only: [], () => send("4 TRIP a 2,0\n5 TRIP b 2,0\n6 TRIP c 2,0\n"))
     expect replies.lines().map(line => line[..1]).sorted() == ["4", "5", "6"]
     expect replies.count("TRIP") == 1 and replies.count("ERR no_path") == 2
@@ -522,7 +538,7 @@ test "two robots that ask for a station at once both get their stay, in turn" wi
 
 test "a trip never comes after the reply to the tick at which it departs" with scenarios {
   with_server(corridor, () => {
-    expect send("1 PARK ann 0,0\n") == "1 OK\n"
+    expect ask("PARK ann 0,0") == "OK"
     replies = simulate(only: [], () => send("a TRIP ann 1,0\nt TICK 1\n"))
     if replies.strip_prefix("t OK\n") is some(trip) {
       expect trip == "a TRIP ann 2 0,0 1,0\n" or trip == "a TRIP ann 3 0,0 1,0\n"
@@ -534,13 +550,13 @@ test "a trip never comes after the reply to the tick at which it departs" with s
 
 test "when a cancel races a search, the reservations agree with the replies" with scenarios {
   with_server(corridor, () => {
-    expect send("1 PARK ann 0,0\n") == "1 OK\n"
+    expect ask("PARK ann 0,0") == "OK"
     replies = simulate(only: [], () => send("a TRIP ann 1,0\nc CANCEL ann\n"))
     if replies == "a ERR canceled\nc OK\n" {
-      expect send("2 PARK bob 1,0\n") == "2 OK\n"
+      expect ask("PARK bob 1,0") == "OK"
     } else {
       expect replies == "a TRIP ann 1 0,0 1,0\nc ERR no_search\n"
-      expect send("2 PARK bob 1,0\n") == "2 ERR reserved\n"
+      expect ask("PARK bob 1,0") == "ERR reserved"
     }
   })
 }
@@ -570,19 +586,19 @@ test "when a delay races its own robot's search, the last TRIP line stands" with
 
 test "the next controller gets none of the last one's answers" with scenarios {
   with_server(corridor, () => {
-    expect send("1 PARK ann 0,0\n") == "1 OK\n"
+    expect ask("PARK ann 0,0") == "OK"
     replies = simulate(only: [], () => send("a TRIP ann 1,0\ngoodbye\n"))
     close("controller")
-    expect send("2 CANCEL ann\n") == "2 ERR no_search\n"
+    expect ask("CANCEL ann") == "ERR no_search"
 
     // The search may have ended first. Either its whole trip is reserved, or nothing is.
-    status = send("3 STATUS\n")
-    if status == "3 PARKED ann 0,0\n3 OK 0\n" {
+    status = ask("STATUS")
+    if status == "PARKED ann 0,0\nOK 0" {
       expect replies == "* BYE bad_line\n"
-      expect send("4 PARK bob 1,0\n") == "4 OK\n"
+      expect ask("PARK bob 1,0") == "OK"
     } else {
-      expect status == "3 TRIP ann 1 0,0 1,0\n3 OK 0\n"
-      expect send("4 PARK bob 1,0\n") == "4 ERR reserved\n"
+      expect status == "TRIP ann 1 0,0 1,0\nOK 0"
+      expect ask("PARK bob 1,0") == "ERR reserved"
     }
   })
 }
@@ -607,7 +623,7 @@ test "a canceled search gives up its place at once"
     Searches.end("c")
     Searches.end("i")
     expect send("") == "i TRIP i 1 8,0 8,1\n"
-    expect send("2 PARK k 2,1\n") == "2 OK\n"
+    expect ask("PARK k 2,1") == "OK"
   })
 }
 
@@ -624,7 +640,7 @@ test "a search that's canceled in line never begins"
 test "a plan that's spoiled during its search is planned again before it's answered"
     with scenarios, Searches = SearchLog {}, Planning = SlowPlanner {} {
   with_server(crossing, () => {
-    expect send("1 PARK ann 0,1\n2 PARK bob 1,0\n") == "1 OK\n2 OK\n"
+    expect ask("PARK ann 0,1") == "OK" and ask("PARK bob 1,0") == "OK"
     expect send("a TRIP ann 2,1\n") + send("b TRIP bob 1,2\n") == ""
     Searches.end("bob")
     expect send("") == "b TRIP bob 1 1,0 1,1 1,2\n"
@@ -637,7 +653,7 @@ test "a plan that's spoiled during its search is planned again before it's answe
 test "canceling a trip with stops ends its whole search"
     with scenarios, Searches = SearchLog {}, Planning = SlowPlanner {} {
   with_server(corridor, () => {
-    expect send("1 PARK ann 0,0\n") == "1 OK\n"
+    expect ask("PARK ann 0,0") == "OK"
     expect send("a TRIP ann 2,1:1 4,0:1 1,0\n") == ""
     expect send("2 CANCEL ann\n") == "a ERR canceled\n2 OK\n"
     Searches.end("ann")
@@ -653,31 +669,29 @@ test "a search that panics or plans wrongly is answered, and reserves nothing"
   robot = each("panics", "stops_short", "too_soon", "jumps")
   sim.allow_panics(1000)  // A run with damaged input may repeat a call, and so its panic.
   with_server(corridor, () => {
-    expect send("1 PARK {robot} 0,0\n2 PARK bob 4,0\n") == "1 OK\n2 OK\n"
+    expect ask("PARK {robot} 0,0") == "OK" and ask("PARK bob 4,0") == "OK"
     since = checkpoint()
 
     // If each of these kept its place, the last wouldn't get one.
-    for _ in 0..9 {
-      expect send("3 TRIP {robot} 2,0 5\n") == "3 ERR search_failed\n"
-    }
+    for _ in 0..9 { expect ask("TRIP {robot} 2,0 5") == "ERR search_failed" }
 
     expect since.was_logged("the search for {robot} was stopped")
-    expect send("4 STATUS\n") == "4 PARKED bob 4,0\n4 PARKED {robot} 0,0\n4 OK 0\n"
-    expect send("5 TRIP bob 2,0\n") == "5 TRIP bob 1 4,0 3,0 2,0\n"
+    expect ask("STATUS") == "PARKED bob 4,0\nPARKED {robot} 0,0\nOK 0"
+    expect ask("TRIP bob 2,0") == "TRIP bob 1 4,0 3,0 2,0"
     expect sim.panic_count() == 9
   })
 }
 
 test "whichever task is stopped, a trip's answer agrees with the reservations" with scenarios {
   with_server(corridor, () => {
-    expect send("1 PARK ann 0,0\n") == "1 OK\n"
+    expect ask("PARK ann 0,0") == "OK"
     reply = simulate(only: [:task_panic], () => write_bytes("controller", "a TRIP ann 1,0\n", 1s))
     if reply.is_closed() { close("controller") }
-    expect send("2 CANCEL ann\n") == "2 ERR no_search\n"
+    expect ask("CANCEL ann") == "ERR no_search"
 
-    status = send("3 STATUS\n")
-    is_granted = status == "3 TRIP ann 1 0,0 1,0\n3 OK 0\n"
-    expect is_granted or status == "3 PARKED ann 0,0\n3 OK 0\n"
+    status = ask("STATUS")
+    is_granted = status == "TRIP ann 1 0,0 1,0\nOK 0"
+    expect is_granted or status == "PARKED ann 0,0\nOK 0"
 
     // The answer is lost only if it's the connection's own task that was stopped.
     answer = if is_granted { "a TRIP ann 1 0,0 1,0\n" } else { "a ERR search_failed\n" }
@@ -701,7 +715,7 @@ test "a floor that's missing or isn't valid ends the server" with scenarios {
 
 test "a shutdown doesn't wait for an idle controller" with scenarios {
   with_server(corridor, () => {
-    expect send("1 PARK ann 0,0\n") == "1 OK\n"
+    expect ask("PARK ann 0,0") == "OK"
     since = checkpoint()
     send_sigterm()
     expect since.exit_codes() == [0]
