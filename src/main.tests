@@ -15,6 +15,8 @@ const corridor = ".....\n##.##\n"
 // Two aisles that cross at 1,1.
 const crossing = "#.#\n...\n#.#\n"
 
+const small_floor: Str = embed "../floors/small.txt"
+
 fn with_server(drawing: Str, scenario: fn()) {
   scenarios.run(
     main,
@@ -101,8 +103,18 @@ FaultyPlanner is Planning {
 
 // ## README.md's examples
 
+test "README.md's robots cross the floor as it shows" with scenarios {
+  with_server(small_floor, () => {
+    expect ask("PARK ann 0,2") == "OK" and ask("PARK bob 4,0") == "OK"
+    expect ask("TRIP ann 5,2") == "TRIP ann 1 0,2 1,2 2,2 3,2 4,2 5,2"
+    expect ask("TRIP bob 4,2") == "TRIP bob 1 4,0 4,1 4,1 4,1 4,1 4,2"
+    expect ask("RELEASE bob") == "OK"
+    expect ask("TICK 1") == "OK" and ask("RELEASE ann") == "ERR started"
+  })
+}
+
 test "README.md's robots share their station, and are delayed, as it shows" with scenarios {
-  with_server("..........\n.###..###.\n".repeat(2) + "..........", () => {
+  with_server(small_floor, () => {
     expect ask("PARK ann 2,2") == "OK" and ask("PARK bob 4,1") == "OK"
     expect ask("TRIP ann 4,2:3 6,2") == "TRIP ann 1 2,2 3,2 4,2 4,2 4,2 4,2 5,2 6,2 STOPS 3"
     expect ask("TRIP bob 4,2:3 4,3") == "TRIP bob 6 4,1 4,2 4,2 4,2 4,2 4,3 STOPS 7"
@@ -132,6 +144,27 @@ test "a robot that's removed frees its cell, but one with a trip can't be" with 
   })
 }
 
+test "a full fleet's refusals come in order" with scenarios {
+  with_server("{".".repeat(256)}#", () => {
+    for x in 0..256 { expect ask("PARK r{x} {x},0") == "OK" }
+
+    expect ask("PARK r0 256,0") == "ERR name_taken"
+    expect ask("PARK z 256,0") == "ERR too_many_robots"
+    expect ask("PARK z 0,0") == "ERR too_many_robots"
+    expect ask("REMOVE r0") == "OK"
+    expect ask("PARK z 256,0") == "ERR not_floor" and ask("PARK z 0,0") == "OK"
+  })
+}
+
+test "STATUS lists the robots in the ASCII order of their names" with scenarios {
+  with_server(".....", () => {
+    for x, robot in ["b", "a2", "a10", "B", "_"] { expect ask("PARK {robot} {x},0") == "OK" }
+
+    expect ask("STATUS")
+      == "PARKED B 3,0\nPARKED _ 4,0\nPARKED a10 2,0\nPARKED a2 1,0\nPARKED b 0,0\nOK 0"
+  })
+}
+
 // ## Trips
 
 test "a trip is answered with a timed path, and can be given back until it starts" with scenarios {
@@ -156,6 +189,17 @@ test "a trip at the last tick that can be named holds its cells until then" with
     expect ask("TRIP bob 1,0") == "ERR no_path"
     expect ask("TICK {last}") == "OK" and ask("RELEASE ann") == "ERR started"
     expect ask("TRIP bob 2,1") == "TRIP bob {last + 1} 2,1"
+  })
+}
+
+test "a trip of one cell, asked for a tick that has passed, is a trip like any other"
+    with scenarios {
+  with_server("..", () => {
+    expect ask("PARK a 0,0") == "OK" and ask("TICK 10") == "OK"
+    expect ask("TRIP a 0,0 3") == "TRIP a 11 0,0" and ask("DELAY a 3") == "TRIP a 14 0,0"
+    expect ask("TICK 13") == "OK" and ask("REMOVE a") == "ERR busy"
+    expect ask("TICK 14") == "OK" and ask("RELEASE a") == "ERR no_trip"
+    expect ask("STATUS") == "PARKED a 0,0\nOK 14"
   })
 }
 
@@ -220,6 +264,17 @@ test "a robot that can't do all its waiting at home departs as late as it can" w
     expect ask("TRIP d 1,0 9") == "TRIP d 9 1,1 1,0"
     expect ask("TRIP b 3,0:0 4,0 20") == "TRIP b 20 4,0 3,0 4,0 STOPS 21"
     expect ask("TRIP a 2,0:3 3,0") == "TRIP a 8 0,0 1,0 {"2,0 ".repeat(12)}3,0 STOPS 10"
+  })
+}
+
+test "a trip that's put off hasn't started" with scenarios {
+  with_server(".....\n..###", () => {
+    expect ask("PARK a 0,0") == "OK" and ask("PARK b 4,0") == "OK" and ask("PARK c 1,1") == "OK"
+    expect ask("TRIP b 3,0:0 4,0 20") == "TRIP b 20 4,0 3,0 4,0 STOPS 21"
+    expect ask("TRIP a 2,0:3 3,0") == "TRIP a 16 0,0 1,0 2,0 2,0 2,0 2,0 3,0 STOPS 18"
+    expect ask("TICK 15") == "OK" and ask("TRIP c 0,0") == "ERR no_path"
+    expect ask("DELAY a 2") == "TRIP a 18 0,0 1,0 2,0 2,0 2,0 2,0 3,0 STOPS 20"
+    expect ask("TICK 17") == "OK" and ask("RELEASE a") == "OK" and ask("PARK d 2,0") == "OK"
   })
 }
 
@@ -366,6 +421,24 @@ test "calls may be sent together, and each line of a reply has its call's tag" w
   })
 }
 
+test "a line may have extra spaces, tabs, leading zeros and CR LF, but can't be empty"
+    with scenarios {
+  with_server("...", () => {
+    expect send("  1\tPARK   a 02,00 \r\n") == "1 OK\n"
+    expect send("2 TICK 007\r\n") == "2 OK\n"
+    expect send("3 STATUS\r\n") == "3 PARKED a 2,0\n3 OK 7\n"
+    expect send(each("\r\n", "\n")) == "* BYE bad_line\n"
+  })
+}
+
+test "a line that's cut short isn't carried out" with scenarios {
+  with_server("...", () => {
+    expect ask("PARK a 0,0") == "OK" and send("2 REMOVE a") == ""
+    hang_up()
+    expect ask("STATUS") == "PARKED a 0,0\nOK 0"
+  })
+}
+
 test "a bad line closes the connection" with scenarios {
   with_server(corridor, () => {
     reply = write_bytes("controller", "{each("hello", "x".repeat(300))}\n1 PARK ann 0,0\n", 1s)
@@ -378,6 +451,15 @@ test "a line may have 256 bytes, and no more" with scenarios {
   with_server(corridor, () => {
     expect send("1 STATUS".pad_end(256) + "\n") == "1 OK 0\n"
     expect send("2 STATUS".pad_end(257) + "\n") == "* BYE bad_line\n"
+  })
+}
+
+test "a coordinate of 65535 is off the floor, and a larger one is a bad line" with scenarios {
+  with_server("...", () => {
+    expect ask("PARK a 0,0") == "OK" and ask("PARK b 65535,0") == "ERR not_floor"
+    expect ask("TRIP a 0,65535:1 1,0") == "ERR not_floor"
+    reply = write_bytes("controller", "1 TRIP a 65536,0\n", 1s)
+    expect reply.bytes() == "* BYE bad_line\n" and reply.is_closed()
   })
 }
 
