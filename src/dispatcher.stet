@@ -8,7 +8,7 @@ import ./fleet {
 import ./floor { Cell }
 import ./protocol { Answer, Call, Command, Reply }
 import ./refusal { Refusal }
-import ./route { Route, Stop, Tick, delayed_length, position, serves_in_order }
+import ./route { Route, Stop, Tick, delayed_length, position, serves_at_earliest_ticks }
 
 const max_stops = 8
 
@@ -36,7 +36,7 @@ data Search {
 
 // Whether the plan is for the trip that was asked for.
 fn Search.is_met_by(self, plan: Route) -> Bool {
-  plan.goal() == @goal and plan.depart >= @not_before and plan.serves(@stops)
+  plan.goal() == @goal and plan.depart >= @not_before and plan.serves_at_earliest(@stops)
 }
 
 fn Search.soonest_departure(self, now: Tick) -> Int { max(@not_before, now + 1) }
@@ -503,7 +503,7 @@ spec fn was_asked_for(dispatcher: Dispatcher, robot: Str, trip: Route) -> Bool {
     and dispatcher.fleet.routes.get(robot) is some(current)
     and trip.cells[0] == position(current, dispatcher.fleet.now)
     and trip.cells.last() == search.goal
-    and serves_in_order(trip, search.stops)
+    and serves_at_earliest_ticks(trip, search.stops)
     and trip.depart >= search.not_before
     and trip.depart > dispatcher.fleet.now
 }

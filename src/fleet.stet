@@ -2,7 +2,8 @@
 import ./floor { Cell, Floor }
 import ./refusal { Refusal }
 import ./route {
-  DelayTicks, Route, Stop, Tick, can_drive, position, serves_in_order, serves_on_time, stay_apart,
+  DelayTicks, Route, Stop, Tick, can_drive, position, serves_at_earliest_ticks, serves_at_own_ticks,
+  stay_apart,
 }
 
 pub const max_robots = 256
@@ -19,9 +20,9 @@ pub type Fleet {
     every b, b_route in @routes { a == b or stay_apart(a_route, b_route, @now) }
   }
   claim every _, reserved in @routes { can_drive(reserved, @floor) }
-  claim every _, reserved in @routes { serves_on_time(reserved, reserved.stops()) }
+  claim every _, reserved in @routes { serves_at_own_ticks(reserved, reserved.stops()) }
   claim every _, reserved in @routes {
-    not reserved.is_as_planned or serves_in_order(reserved, reserved.stops())
+    not reserved.is_as_planned or serves_at_earliest_ticks(reserved, reserved.stops())
   }
   // The robots are real, so no change may move one.
   claim every method {
@@ -153,7 +154,7 @@ pub spec fn fits(fleet: Fleet, robot: Str, plan: Route) -> Bool {
 pub fn Fleet.grant(edit self, robot: Str, plan: Route) -> Verdict {
   require not @has_trip(robot), @routes.get(robot)?.goal() == plan.origin()
   require plan.is_drivable(@floor)
-  proved require serves_in_order(plan, plan.stops())
+  proved require serves_at_earliest_ticks(plan, plan.stops())
 
   claim (result is :granted) == fits(old self, robot, plan)
   claim (result is :upset) == is_upset(old self, robot, plan)
@@ -296,7 +297,9 @@ pub proof fn robot_keeps_its_cell(fleet: Fleet, robot: Text, other: Text, tick: 
 // While a station works by the tick that it was given for stop i, that robot is there and no other
 // is. By then the trip can't be given back, and until then the robot can't be sent elsewhere.
 pub proof fn station_has_its_robot(fleet: Fleet, robot: Text, stops: [Stop], i: Int, tick: Int) {
-  require fleet.routes.has(robot), serves_on_time(fleet.routes[robot], stops), 0 <= i < stops.size
+  require fleet.routes.has(robot),
+    serves_at_own_ticks(fleet.routes[robot], stops),
+    0 <= i < stops.size
   require tick >= fleet.now, 0 <= tick - fleet.routes[robot].services[i].tick <= stops[i].stay
 
   claim every name, reserved in fleet.routes {

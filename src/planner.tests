@@ -167,7 +167,9 @@ test "on crowded floors, plans can be granted, and are as soon as the plain sear
     found = plan(fleet, robot, stops, goal, earliest, margin)
     expect found?.arrival() == soonest_arrival(fleet, robot, cells, stops, goal, earliest)
     if found is some(proposal) {
-      expect proposal.goal() == goal and proposal.depart >= earliest and proposal.serves(stops)
+      expect proposal.goal() == goal
+        and proposal.depart >= earliest
+        and proposal.serves_at_earliest(stops)
 
       // A station is kept for longer than was asked only if leaving home later would cost time.
       if idles_in_station(proposal) {

@@ -1,4 +1,5 @@
-// A timed path, and the rule for when two of them can share the floor.
+// A timed path, and its rules: where it has its robot at each tick, when it serves its stops, what
+// a delay does to it, and when two of them can share the floor.
 import ./floor { Cell, Floor }
 
 // This bounds a path's size. A plan has to arrive within this many ticks of its earliest departure,
@@ -68,28 +69,32 @@ pub spec fn position(route: Route, tick: Int) -> Cell {
 }
 
 // ## Stops
+//
+// Stops are always served in order, and for their full stays. A new plan's ticks also have to be
+// the earliest at which its path does that, but after a delay they needn't be.
 
 pub fn Route.stops(self) -> List<Stop> { @services.map(service => service.stop) }
 
 // The same path, with the earliest tick for each stop. Returns none if it doesn't serve them all.
 pub fn Route.with_stops(self, stops: [Stop]) -> Route? {
   claim if result is some(timed) {
-    timed.depart == @depart and timed.cells == @cells and serves_in_order(timed, stops)
+    timed.depart == @depart and timed.cells == @cells and serves_at_earliest_ticks(timed, stops)
   }
 
   claim every other: List<Service> {
-    if can_serve(self, stops, other) { result is not none }
+    if serves_at_given_ticks(self, stops, other) { result is not none }
   }
 
   var services = List<Service>(), since: Int = @depart
   for i, stop in stops {
-    invariant are_first_services(self, stops[..i], services) and since == turn_of(self, services, i)
+    invariant are_earliest_services(self, stops[..i], services)
+      and since == turn_of(self, services, i)
 
     invariant every other: List<Service> {
-      if can_serve(self, stops, other) { since <= turn_of(self, other, i) }
+      if serves_at_given_ticks(self, stops, other) { since <= turn_of(self, other, i) }
     }
 
-    tick = try @first_service(stop, since)
+    tick = try @earliest_service(stop, since)
     services.push(Service { stop, tick })
     since = tick + stop.stay
   }
@@ -97,23 +102,24 @@ pub fn Route.with_stops(self, stops: [Stop]) -> Route? {
   Route { ..self, services }
 }
 
-pub fn Route.serves(self, stops: [Stop]) -> Bool {
-  claim result == serves_in_order(self, stops)
+// Whether these are the route's stops, and it has the earliest tick for each.
+pub fn Route.serves_at_earliest(self, stops: [Stop]) -> Bool {
+  claim result == serves_at_earliest_ticks(self, stops)
 
   if @services.size != stops.size { return false }
   var since: Int = @depart
   for i, stop in stops {
     service = @services[i]
-    if service.stop != stop or @first_service(stop, since) != service.tick { return false }
+    if service.stop != stop or @earliest_service(stop, since) != service.tick { return false }
     since = service.tick + stop.stay
   }
 
   true
 }
 
-fn Route.first_service(self, stop: Stop, since: Int) -> Int? {
+fn Route.earliest_service(self, stop: Stop, since: Int) -> Int? {
   claim match result {
-    some(served) => is_first_service(self, stop, since, served)
+    some(served) => is_earliest_service(self, stop, since, served)
     none => every tick: Int { tick < since or not is_served_at(self, stop, tick) }
   }
 
@@ -131,26 +137,26 @@ fn Route.first_service(self, stop: Stop, since: Int) -> Int? {
   none
 }
 
-// These are the route's stops, and each has a tick, which is the first that serves it once the stop
+// These are the route's stops, and each one's tick is the earliest that serves it once the stop
 // before it is over.
-pub spec fn serves_in_order(route: Route, stops: [Stop]) -> Bool {
-  are_first_services(route, stops, route.services)
+pub spec fn serves_at_earliest_ticks(route: Route, stops: [Stop]) -> Bool {
+  are_earliest_services(route, stops, route.services)
 }
 
-spec fn are_first_services(route: Route, stops: [Stop], services: [Service]) -> Bool {
+spec fn are_earliest_services(route: Route, stops: [Stop], services: [Service]) -> Bool {
   services.size == stops.size and every i, service in services {
     service.stop == stops[i]
-      and is_first_service(route, service.stop, turn_of(route, services, i), service.tick)
+      and is_earliest_service(route, service.stop, turn_of(route, services, i), service.tick)
   }
 }
 
-// The same, except that the ticks needn't be the earliest, as after a delay.
-pub spec fn serves_on_time(route: Route, stops: [Stop]) -> Bool {
-  can_serve(route, stops, route.services)
+// These are the route's stops, and it serves them at the ticks that it has for them.
+pub spec fn serves_at_own_ticks(route: Route, stops: [Stop]) -> Bool {
+  serves_at_given_ticks(route, stops, route.services)
 }
 
-// The path serves the stops in order at these ticks, which needn't be the earliest.
-spec fn can_serve(route: Route, stops: [Stop], services: [Service]) -> Bool {
+// The path serves the stops at the ticks in `services`, whether or not those are the route's own.
+spec fn serves_at_given_ticks(route: Route, stops: [Stop], services: [Service]) -> Bool {
   services.size == stops.size and every i, service in services {
     service.stop == stops[i]
       and service.tick >= turn_of(route, services, i)
@@ -163,7 +169,7 @@ spec fn turn_of(route: Route, services: [Service], i: Int) -> Int {
   if i == 0 { route.depart } else { services[i - 1].tick + services[i - 1].stop.stay }
 }
 
-spec fn is_first_service(route: Route, stop: Stop, since: Int, tick: Int) -> Bool {
+spec fn is_earliest_service(route: Route, stop: Stop, since: Int, tick: Int) -> Bool {
   tick >= since
     and is_served_at(route, stop, tick)
     and every sooner in since..tick { not is_served_at(route, stop, sooner) }
@@ -180,7 +186,7 @@ spec fn is_served_at(route: Route, stop: Stop, tick: Int) -> Bool {
 // The same trip, with all that comes after `now` made later by `ticks`.
 pub fn Route.delayed(self, now: Tick, ticks: DelayTicks) -> Route {
   require now < @arrival()
-  proved require serves_on_time(self, @stops())
+  proved require serves_at_own_ticks(self, @stops())
 
   claim is_delay_of(result, self, now, ticks)
   claim visits(result.cells) == visits(@cells)
@@ -249,7 +255,7 @@ pub spec fn delayed_length(trip: Route, now: Int, ticks: Int) -> Int {
 pub spec fn is_delay_of(delayed: Route, trip: Route, now: Int, ticks: Int) -> Bool {
   delayed.depart == trip.depart + (if now < trip.depart { ticks } else { 0 })
     and delayed.cells.size - 1 == delayed_length(trip, now, ticks)
-    and serves_on_time(delayed, trip.stops())
+    and serves_at_own_ticks(delayed, trip.stops())
     and (every i, was in trip.services {
       delayed.services[i].tick == was.tick + (if was.tick <= now { 0 } else { ticks })
     })

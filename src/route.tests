@@ -55,7 +55,7 @@ test "each stop is served at the earliest tick that's in turn, and leaves time f
     ("0,0:0 0,0:0 2,0:0 0,0:0", [5, 5, 7, 11]),
   )
   route = there_and_back().with_stops(stops_at(stops)) else panic("the stops are served")
-  expect route.stop_ticks() == ticks and route.serves(stops_at(stops))
+  expect route.stop_ticks() == ticks and route.serves_at_earliest(stops_at(stops))
 }
 
 test "a stop isn't served out of turn, too briefly, or by standing still outside the trip" {
@@ -67,7 +67,7 @@ test "a route doesn't serve its stops at ticks that are wrong, late, missing or 
   stop_ticks: List<Int> = each([6], [7], [9], [], [8, 8])
   stops = stops_at("1,0:1")
   services = stop_ticks.map(tick => Service { stop: stops[0], tick })
-  expect not Route { ..there_and_back(), services }.serves(stops)
+  expect not Route { ..there_and_back(), services }.serves_at_earliest(stops)
 }
 
 fn there_and_back_for(stops: Str) -> Route {
@@ -75,7 +75,7 @@ fn there_and_back_for(stops: Str) -> Route {
 }
 
 test "a route doesn't serve other stops than its own, even if their ticks would be the same" {
-  expect not there_and_back_for("1,0:1").serves(stops_at("1,0:2"))
+  expect not there_and_back_for("1,0:1").serves_at_earliest(stops_at("1,0:2"))
 }
 
 test "a delay puts off the departure, or once that has come, holds the robot where it is" {
