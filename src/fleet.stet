@@ -21,8 +21,9 @@ pub type Fleet {
   }
   claim every _, reserved in @routes { can_drive(reserved, @floor) }
   claim every _, reserved in @routes { serves_at_own_ticks(reserved, reserved.stops()) }
+  // Only a delay leaves a stop with a later tick than its path needs.
   claim every _, reserved in @routes {
-    not reserved.is_as_planned or serves_at_earliest_ticks(reserved, reserved.stops())
+    reserved.source is :delay or serves_at_earliest_ticks(reserved, reserved.stops())
   }
   // The robots are real, so no change may move one.
   claim every method {
@@ -141,7 +142,9 @@ pub type Verdict =
 // A robot that was parked or delayed is in the plan's way.
 pub spec fn is_upset(fleet: Fleet, robot: Str, plan: Route) -> Bool {
   any other, theirs in fleet.routes {
-    other != robot and not theirs.is_as_planned and not stay_apart(plan, theirs, fleet.now)
+    other != robot
+      and theirs.source is :parking | :delay
+      and not stay_apart(plan, theirs, fleet.now)
   }
 }
 
@@ -162,19 +165,18 @@ pub fn Fleet.grant(edit self, robot: Str, plan: Route) -> Verdict {
   claim if result is not :granted { identical(self, old self) }
 
   is_blocked = not @has_room_for(robot, plan)
-  if is_blocked
-      and @routes.any(
-        (other, theirs) => other != robot
-          and not theirs.is_as_planned
-          and route.conflict(plan, theirs, @now)
-      ) {
-    return :upset
-  }
-
+  if is_blocked and @has_upset(robot, plan) { return :upset }
   if plan.has_started(@now) { return :late }
   if is_blocked { return :spoiled }
   @routes[robot] = plan
   :granted
+}
+
+// Whether the plan runs into a route that didn't come from a search, so that no grant is to blame.
+fn Fleet.has_upset(self, robot: Str, plan: Route) -> Bool {
+  @routes.any((other, theirs) => {
+    other != robot and theirs.source is not :search and route.conflict(plan, theirs, @now)
+  })
 }
 
 // Whether a robot may have got out of the way since `before`: by being removed, by giving back or

@@ -15,22 +15,28 @@ pub data Stop { cell: Cell, stay: Tick }
 // A stop, and the tick at which a route serves it.
 pub data Service { stop: Stop, tick: Int }
 
+// What gave a robot its route.
+pub type Source =
+  | search
+  | parking  // It was parked, or gave back its trip.
+  | delay
+
 // A robot is in `cells[i]` at tick `depart + i`. It's in the first cell until then, and stays in
 // the last one forever. So a parked robot has a route too, of just one cell.
 pub type Route {
   pub readonly depart: Tick,
   pub readonly cells: Frozen<List<Cell>>,
   pub readonly services: List<Service> = [],  // one for each of its trip's stops
-  pub readonly is_as_planned: Bool,           // A search made it, and it hasn't been delayed since.
+  pub readonly source: Source,
 } where cells.size >= 1
 
 pub fn Route.new(depart: Tick, take cells: List<Cell>) -> Route {
   require cells.size >= 1
 
-  Route { depart, cells: Frozen.of(cells), is_as_planned: true }
+  Route { depart, cells: Frozen.of(cells), source: :search }
 }
 
-pub fn Route.parked(cell: Cell) -> Route { Route { ..Route.new(0, [cell]), is_as_planned: false } }
+pub fn Route.parked(cell: Cell) -> Route { Route { ..Route.new(0, [cell]), source: :parking } }
 
 pub fn Route.origin(self) -> Cell { @cells[0] }
 pub fn Route.goal(self) -> Cell { @cells[@cells.size - 1] }
@@ -211,13 +217,13 @@ fn Route.delayed_path(self, now: Tick, ticks: DelayTicks) -> Route {
   claim visits(result.cells) == visits(@cells)
 
   if not @has_started(now) {
-    return Route { depart: @depart + ticks, cells: @cells, is_as_planned: false }
+    return Route { depart: @depart + ticks, cells: @cells, source: :delay }
   }
 
   driven = now - @depart
   cells = @cells[..driven] + List.filled(ticks, @cells[driven]) + @cells[driven..]
   proof waiting_visits_nothing(@cells, cells, driven, ticks)
-  Route { depart: @depart, cells: Frozen.of(cells), is_as_planned: false }
+  Route { depart: @depart, cells: Frozen.of(cells), source: :delay }
 }
 
 // The cells that a path visits, in order, without its waits.

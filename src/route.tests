@@ -85,7 +85,7 @@ test "a delay puts off the departure, or once that has come, holds the robot whe
     (5, trip(5, "0,0 0,0 0,0 1,0 2,0")),
     (6, trip(5, "0,0 1,0 1,0 1,0 2,0")),
   )
-  expect trip(5, "0,0 1,0 2,0").delayed(now, 2) == Route { ..expected, is_as_planned: false }
+  expect trip(5, "0,0 1,0 2,0").delayed(now, 2) == Route { ..expected, source: :delay }
 }
 
 test "a delay moves the stops that are still to come, and not those that have begun" {
