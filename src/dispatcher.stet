@@ -1,7 +1,13 @@
 // Carries out the controller's calls, and follows each search from its call to its answer.
 //
 // Nothing here waits. A search works on a `Job`, which has a copy of the fleet, so it reserves
-// nothing until its plan comes back to `finish`.
+// nothing until its plan comes back to `finish`. By then the result may be stale, and the search
+// starts over. What that costs it depends on why:
+// - It's *late* if time has passed its plan's departure. The next attempt looks further ahead.
+// - It's *spoiled* if another search was granted a cell that its plan needs. That earns priority.
+// - It's *upset* if a robot was parked or delayed in its plan's way, or if it has to look again for
+//   a path and room has been made since its call. That's limited, and then the call is refused.
+// - If it only looked too far ahead to find a path, it begins again from the next tick.
 import ./fleet {
   Fleet, delay_collides, fits, is_free, is_upset, max_robots, only_delays, only_reserves,
 }
@@ -16,8 +22,8 @@ const max_stops = 8
 // later one starts an attempt until it's answered.
 const spoils_before_priority = 3
 
-// Nothing can hold back the controller's other calls, or the robots that set off. A search that has
-// to start over for one of those is upset. It does so only this often, and is then refused.
+// Nothing can hold back the controller's other calls, or the robots that set off, so those could
+// upset a search forever. It starts over for them only this often.
 const max_upsets = 3
 
 // A call for a trip that hasn't been answered yet.
@@ -27,9 +33,9 @@ data Search {
   stops: List<Stop>,
   goal: Cell,
   not_before: Tick,
-  times_room_made: Int,  // the fleet's count, when the call was made
+  times_room_made_at_call: Int,
   lead: Int = 1,  // How many ticks ahead of the present the next attempt has to depart, at least.
-  times_spoiled: Int = 0,  // by other searches' grants
+  times_spoiled: Int = 0,
   times_upset: Int = 0,
   is_running: Bool = false,
 }
@@ -39,7 +45,22 @@ fn Search.is_met_by(self, plan: Route) -> Bool {
   plan.goal() == @goal and plan.depart >= @not_before and plan.serves_at_earliest(@stops)
 }
 
-fn Search.soonest_departure(self, now: Tick) -> Int { max(@not_before, now + 1) }
+// Whether the attempt left out no departure that's possible at `now`.
+fn Search.is_covered_by(self, job: Job, now: Tick) -> Bool {
+  job.earliest <= max(@not_before, now + 1)
+}
+
+// Whether an attempt that found no path would find none in this fleet either.
+fn Search.still_has_no_path(self, job: Job, fleet: Fleet) -> Bool {
+  @is_covered_by(job, fleet.now) and not fleet.has_cleared_a_way_since(job.fleet)
+}
+
+// Whether looking again for a path counts as an upset. A search that's late and looks too far ahead
+// by turns ends by itself, unless room keeps being made. That may happen during any of its attempts
+// or between them, so this goes back to the call, and doesn't ask if a way was cleared.
+fn Search.is_upset_by_looking_again(self, fleet: Fleet) -> Bool {
+  fleet.times_room_made != @times_room_made_at_call
+}
 
 // The serial number tells a search from a later one for the same robot.
 pub data SearchId { robot: Text, serial: Int }
@@ -272,7 +293,7 @@ fn Dispatcher.open_search(
     stops,
     goal,
     not_before,
-    times_room_made: @fleet.times_room_made,
+    times_room_made_at_call: @fleet.times_room_made,
   }
 
   @next_serial += 1
@@ -446,19 +467,13 @@ pub fn Dispatcher.finish(edit self, job: Job, plan: Route?) {
 fn Dispatcher.finish_without_plan(edit self, job: Job) {
   robot = job.search.robot
   search = @searches[robot]
-  if job.earliest <= search.soonest_departure(@fleet.now)
-      and not @fleet.has_made_room_since(job.fleet) {
-    return @close_search(robot, :refused(:no_path))
-  }
+  if search.still_has_no_path(job, @fleet) { return @close_search(robot, :refused(:no_path)) }
 
   @searches[robot].lead = 1
   @searches[robot].is_running = false
-
-  // Being late and looking too far ahead by turns ends by itself, unless room keeps being made.
-  // That needn't be during this attempt.
-  if @fleet.times_room_made != search.times_room_made {
-    was_true = job.earliest <= search.soonest_departure(job.fleet.now)
-    @count_upset(robot, or_else: if was_true { :no_path } else { :try_again })
+  if search.is_upset_by_looking_again(@fleet) {
+    had_no_path = search.is_covered_by(job, job.fleet.now)  // when the attempt began
+    @count_upset(robot, or_else: if had_no_path { :no_path } else { :try_again })
   }
 }
 
@@ -473,7 +488,7 @@ fn Dispatcher.count_upset(edit self, robot: Str, or_else: Refusal) {
 spec fn upsets(dispatcher: Dispatcher, robot: Str, plan: Route?) -> Bool {
   dispatcher.searches.get(robot) is some(search) and match plan {
     some(found) => is_upset(dispatcher.fleet, robot, found)
-    none => dispatcher.fleet.times_room_made != search.times_room_made
+    none => dispatcher.fleet.times_room_made != search.times_room_made_at_call
   }
 }
 

@@ -39,7 +39,7 @@ test "the plan that finishes first is granted, and the one it spoils is planned 
   expect dispatcher.complete(dispatcher.start()) == "a TRIP ann 2 0,1 1,1 2,1\n"
 }
 
-test "a robot that's parked during a search spoils a plan through its cell" {
+test "a robot that's parked during a search upsets a plan through its cell" {
   var dispatcher = crossing()
   expect dispatcher.call("a TRIP ann 2,1") == ""
   job = dispatcher.start()
@@ -87,6 +87,12 @@ test "no_path stands if other robots have only taken more room meanwhile" {
   expect dispatcher.call("c TRIP cy 1,2 5") + dispatcher.call("t TICK 4") == "t OK\n"
   expect dispatcher.complete(dispatcher.start()) == "c TRIP cy 5 1,1 1,2\n"
   expect dispatcher.complete(job) == "a ERR no_path\n"
+}
+
+test "no_path stands if room was made meanwhile, but no way was cleared" {
+  var dispatcher = crossing()
+  expect dispatcher.call("p PARK cy 1,1") + dispatcher.call("a TRIP ann 2,1") == "p OK\n"
+  expect dispatcher.attempt_during("PARK di 1,2; REMOVE di") == "a ERR no_path\n"
 }
 
 test "robots that keep setting off don't put off a no_path forever" {
@@ -319,7 +325,7 @@ test "a robot whose search is open has no trip to delay, and its search goes on"
   expect dispatcher.complete(job) == "a TRIP ann 1 0,1 1,1 2,1\n"
 }
 
-test "a delay spoils a plan that was made around the trip as it was" {
+test "a delay upsets a plan that was made around the trip as it was" {
   var dispatcher = crossing()
   expect dispatcher.call("a TRIP ann 2,1") == ""
   expect dispatcher.complete(dispatcher.start()) == "a TRIP ann 1 0,1 1,1 2,1\n"
@@ -368,7 +374,7 @@ test "holding a robot doesn't put off a no_path forever, or hold up other trips"
   expect dispatcher.complete(last_try) == "a ERR no_path\n"
 }
 
-test "a search whose plans keep being spoiled by delays gets try_again, and may ask again" {
+test "a search whose plans keep being upset by delays gets try_again, and may ask again" {
   var dispatcher = crossing()
   dispatcher.book("bob 1,1:5 1,2")
   expect dispatcher.call("t TICK 2") + dispatcher.call("a TRIP ann 2,1") == "t OK\n"
@@ -381,7 +387,7 @@ test "a search whose plans keep being spoiled by delays gets try_again, and may 
   expect dispatcher.complete(dispatcher.start()) == "a TRIP ann 12 0,1 1,1 2,1\n"
 }
 
-test "a search whose plans keep being spoiled by robots that are parked gets try_again" {
+test "a search whose plans keep being upset by robots that are parked gets try_again" {
   var dispatcher = crossing()
   expect dispatcher.call("a TRIP ann 2,1") == ""
   for _ in 0..3 {
@@ -425,7 +431,7 @@ test "a search that's only late never gets try_again, however often it looks too
   expect dispatcher.complete(dispatcher.start()).starts_with("a TRIP ann ")
 }
 
-test "a search that's only spoiled by grants never gets try_again" {
+test "a search that's only spoiled, and not upset, never gets try_again" {
   var dispatcher = Dispatcher(Fleet(floor.parse("........\n........")))
   for x in 0..8 { expect dispatcher.call("p PARK r{x} {x},0") == "p OK\n" }
 
@@ -504,7 +510,7 @@ data Asked {
   stops: List<Stop>,
   goal: Text,
   not_before: Int,
-  restarts_left: Int = 3,  // for anything but other searches' grants, or being late
+  upsets_left: Int = 3,
   has_room_been_made: Bool = false,
 }
 
@@ -550,7 +556,7 @@ fn Controller.delay_refusal(self, robot: Str, ticks: Int) -> Str? {
   told = @robots[robot]
   if @unanswered.has(robot) or @now >= told.arrival() { return "no_trip" }
   if @now >= told.depart and told.arrival() + ticks - told.depart > 10_000 { return "too_long" }
-  if @is_spoiled(robot, told.delayed(@now, ticks)) { "reserved" } else { none }
+  if @is_blocked(robot, told.delayed(@now, ticks)) { "reserved" } else { none }
 }
 
 fn Controller.makes_room(self, words: [Str]) -> Bool {
@@ -603,12 +609,12 @@ fn Controller.finish(edit self, robot: Str, found: Route) -> Text {
   if @robots.any(
     (name, other) => name != robot and not other.is_as_granted and @is_in_the_way(other, told)
   ) {
-    if @unanswered[robot].restarts_left == 0 { return @answer(robot, "ERR try_again") }
-    @unanswered[robot].restarts_left -= 1
+    if @unanswered[robot].upsets_left == 0 { return @answer(robot, "ERR try_again") }
+    @unanswered[robot].upsets_left -= 1
     return ""
   }
 
-  if told.depart <= @now or @is_spoiled(robot, told) { return "" }
+  if told.depart <= @now or @is_blocked(robot, told) { return "" }
 
   asked = @unanswered[robot]
   expect told.depart >= asked.not_before
@@ -623,7 +629,7 @@ fn Controller.finish(edit self, robot: Str, found: Route) -> Text {
   @answer(robot, "TRIP {robot} {told.text()}")
 }
 
-fn Controller.is_spoiled(self, robot: Str, plan: Told) -> Bool {
+fn Controller.is_blocked(self, robot: Str, plan: Told) -> Bool {
   @robots.any((name, other) => name != robot and @is_in_the_way(other, plan))
 }
 
@@ -734,13 +740,13 @@ fn Controller.expect_end(
 // last try, no_path need only have been true when the attempt began.
 fn Controller.expect_no_path_only_if_true(edit self, fleet: Fleet, job: Job, replies: Str) {
   robot = job.search.robot
-  Asked { stops, not_before, restarts_left, has_room_been_made, .. } = copy @unanswered[robot]
+  Asked { stops, not_before, upsets_left, has_room_been_made, .. } = copy @unanswered[robot]
   soonest = max(not_before, @now + 1)
   may_be_stale = job.fleet != fleet or job.earliest != soonest
-  is_last_try = restarts_left == 0 and has_room_been_made
+  is_last_try = upsets_left == 0 and has_room_been_made
   if replies == "" {
     expect may_be_stale and not is_last_try
-    if has_room_been_made { @unanswered[robot].restarts_left -= 1 }
+    if has_room_been_made { @unanswered[robot].upsets_left -= 1 }
   } else if is_last_try and job.earliest == max(not_before, job.fleet.now + 1) {
     expect replies == @answer(robot, "ERR no_path")
   } else if replies.ends_with(" try_again\n") {

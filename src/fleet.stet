@@ -13,7 +13,8 @@ pub type Fleet {
   pub readonly floor: Frozen<Floor>,
   pub readonly now: Tick = 0,
   pub readonly routes: Map<Text, Route> = Map(),
-  // Goes up whenever a robot is removed, gives back its trip, is delayed or sets off.
+  // Room is made whenever a robot is removed, gives back its trip, is delayed or sets off. This
+  // counts every time, even if no way is any clearer for it.
   pub readonly times_room_made: Int = 0,
 }
   claim every a, a_route in @routes {
@@ -179,9 +180,10 @@ fn Fleet.has_upset(self, robot: Str, plan: Route) -> Bool {
   })
 }
 
-// Whether a robot may have got out of the way since `before`: by being removed, by giving back or
-// delaying its trip, or by setting off from the cell that it kept.
-pub fn Fleet.has_made_room_since(self, before: Fleet) -> Bool {
+// Whether one of `before`'s robots has let go of something that it had reserved, so that a plan
+// might fit now that didn't then. Only the two fleets are compared. So a robot that was parked and
+// removed in between has made room, but hasn't cleared a way.
+pub fn Fleet.has_cleared_a_way_since(self, before: Fleet) -> Bool {
   claim if identical(self, before) { not result }
 
   // If none has, any plan that fits now would have fitted then.
