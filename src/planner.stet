@@ -13,7 +13,7 @@
 import ./fleet { Fleet }
 import ./floor { Area, Cell }
 import ./route { Route, Stop, Tick, max_trip_ticks }
-import ./timetable { Timetable, end_of_time }
+import ./timetable { GapRange, Timetable, end_of_time }
 
 // How far from the trip's own cells a search looks at first, and how many gaps it may come to
 // before it turns to the whole floor instead. These change only how long it takes.
@@ -34,21 +34,17 @@ fn is_more_promising(a: Candidate, b: Candidate) -> Bool {
   a.estimate < b.estimate or (a.estimate == b.estimate and a.tick > b.tick)
 }
 
-// It ends with its stop's stay, in one of the gaps from `first_gap` up to `end_gap`.
-type Leg { stop: Stop, first_gap: Int, end_gap: Int, candidates: Heap<Candidate> = Heap() }
+// It ends with its stop's stay, in one of these gaps.
+type Leg { stop: Stop, gaps: GapRange, candidates: Heap<Candidate> = Heap() }
 
 type Frontier { legs: List<Leg>, entries: List<Entry> = [] }
 
 // The goal is like a stop with no stay, for which only its last gap will do.
 fn Frontier.new(edit table: Timetable, stops: [Stop], goal: Cell) -> Frontier {
-  var legs = List<Leg>()
-  for stop in stops {
-    (first_gap, end_gap) = table.gaps_of(stop.cell)
-    legs.push(Leg { stop, first_gap, end_gap })
-  }
-
-  (_, end_gap) = table.gaps_of(goal)
-  legs.push(Leg { stop: Stop { cell: goal, stay: 0 }, first_gap: end_gap - 1, end_gap })
+  var legs = stops.map(stop => Leg { stop, gaps: table.gaps_of(stop.cell) })
+  at_goal = table.gaps_of(goal)
+  last_gap = GapRange { ..at_goal, start: at_goal.end - 1 }
+  legs.push(Leg { stop: Stop { cell: goal, stay: 0 }, gaps: last_gap })
   Frontier { legs }
 }
 
@@ -57,7 +53,7 @@ fn Frontier.number_of(self, place: Place) -> Int { place.gap * @legs.size + plac
 fn Frontier.entry(self, place: Place) -> Entry { @entries.get(@number_of(place)) else Entry {} }
 
 fn Frontier.last_place(self) -> Place {
-  Place { gap: @legs[@legs.size - 1].first_gap, leg: @legs.size - 1 }
+  Place { gap: @legs[@legs.size - 1].gaps.start, leg: @legs.size - 1 }
 }
 
 // Whether a later leg has been in the gap by this tick. If so, this one has nothing to gain there.
@@ -103,9 +99,9 @@ fn Frontier.prospect(self, table: Timetable, from_leg: Int) -> Int? {
 
 // The soonest that a leg could end, for a robot that can't be at its stop before `tick`.
 fn Frontier.soonest_new_end(self, table: Timetable, leg: Int, tick: Int) -> Int? {
-  Leg { stop, first_gap, end_gap, .. } = @legs[leg]
-  over = table.gaps[first_gap..end_gap].partition_point(gap => gap.last < tick)
-  for gap in first_gap + over..end_gap {
+  Leg { stop, gaps, .. } = @legs[leg]
+  ahead = table.without_ended(gaps, tick)
+  for gap in ahead.start..ahead.end {
     end = max(tick, table.gaps[gap].first) + stop.stay
     if end <= table.gaps[gap].last and not @is_overtaken(Place { gap, leg }, end) { return end }
   }
@@ -139,8 +135,8 @@ fn Frontier.go_on_from(edit self, edit table: Timetable, place: Place, since: In
   here = table.gaps[place.gap]
   var has_ended_leg = false
   for neighbor in table.floor.neighbors(here.cell) {
-    (first, end) = table.gaps_from(neighbor, since + 1)
-    for gap in first..end {
+    gaps = table.gaps_from(neighbor, since + 1)
+    for gap in gaps.start..gaps.end {
       next = table.gaps[gap]
       tick = max(since + 1, next.first)
       if tick - 1 > here.last { break }  // The robot can't wait here for that long.
@@ -163,7 +159,7 @@ fn Frontier.search(
   deadline: Int,
   max_gaps: Int,
 ) -> Int? {
-  (gap, _) = table.gaps_from(origin, start)
+  gap = table.gaps_from(origin, start).start
   _ = @offer(table, Place { gap, leg: 0 }, Entry { tick: start })
   while table.gaps.size <= max_gaps {
     arrival = @entry(@last_place()).tick
@@ -234,12 +230,11 @@ fn soonest_path(
 // Whether other robots leave no time for one of the stays, or one of them keeps the goal.
 fn needs_taken_cell(edit table: Timetable, stops: [Stop], goal: Cell) -> Bool {
   for stop in stops {
-    (first, end) = table.gaps_of(stop.cell)
-    if table.gaps[first..end].all(gap => gap.last - gap.first < stop.stay) { return true }
+    GapRange { start, end } = table.gaps_of(stop.cell)
+    if table.gaps[start..end].all(gap => gap.last - gap.first < stop.stay) { return true }
   }
 
-  (first, end) = table.gaps_from(goal, end_of_time)
-  first == end
+  table.gaps_from(goal, end_of_time).is_empty()
 }
 
 // Whether the robot waits in a stop that it has served, other than for a later stop's stay.

@@ -25,6 +25,17 @@ fn Gap.reversed(self, end: Int) -> Gap {
   }
 }
 
+// Turns one cell's gaps around, so that tick t becomes `end - t`.
+fn reverse_time(edit gaps: [Gap], end: Int) {
+  gaps.reverse()
+  for edit gap in gaps { gap = gap.reversed(end) }
+}
+
+// Where a cell's gaps are in `Timetable.gaps`: from `start` up to, but not including, `end`.
+pub data GapRange { start: u32, end: u32 }
+
+pub fn GapRange.is_empty(self) -> Bool { @start == @end }
+
 // A stay, and the one that was listed before it for the same cell.
 data Link { stay: Stay, previous: u32? }
 
@@ -38,7 +49,7 @@ pub type Timetable {
   focus: Area? = none,
   backward_from: Int? = none,
   pub readonly gaps: List<Gap> = [],  // Each cell's are together, in order of time.
-  ranges: List<(u32, u32)?>,          // Where each cell's gaps begin and end, once they're known.
+  ranges: List<GapRange?>,            // by cell, once its gaps are known
 }
 
 // Has the gaps that all the other robots leave for `robot`, from tick `since` on.
@@ -122,31 +133,43 @@ pub fn Timetable.focus_on(edit self, area: Area) {
   @ranges.fill(none)
 }
 
-// Returns the range of `gaps` that belongs to a cell.
-pub fn Timetable.gaps_of(edit self, cell: Cell) -> (Int, Int) {
-  index = @floor.index_of(cell)
-  if @ranges[index] is some((first, end)) { return (first, end) }
-
-  start = @gaps.size
+// The stays that count in a cell, given the focus. Returns none if a robot can never be there.
+fn Timetable.stays_that_count(self, cell: Cell) -> List<Stay>? {
   if @focus is some(area) and not area.has(cell) {
-    if area.has(cell, border: 1) { add_gaps(edit @gaps, cell, [], @since) }
-  } else if @floor.is_open(cell) {
-    add_gaps(edit @gaps, cell, @stays_in(cell), @since)
+    is_in_lane = area.has(cell, border: 1)
+    return if is_in_lane { List<Stay>() } else { none }
   }
 
-  if @backward_from is some(end) {
-    @gaps[start..].reverse()
-    for edit gap in @gaps[start..] { gap = gap.reversed(end) }
-  }
+  if @floor.is_open(cell) { @stays_in(cell) } else { none }
+}
 
-  @ranges[index] = (u32(start), u32(@gaps.size))
-  (start, @gaps.size)
+// Adds a cell's gaps to the end of `gaps`.
+fn Timetable.work_out_gaps(edit self, cell: Cell) -> GapRange {
+  start = @gaps.size
+  if @stays_that_count(cell) is some(stays) { add_gaps(edit @gaps, cell, stays, @since) }
+  if @backward_from is some(end) { reverse_time(edit @gaps[start..], end) }
+  GapRange { start: u32(start), end: u32(@gaps.size) }
+}
+
+pub fn Timetable.gaps_of(edit self, cell: Cell) -> GapRange {
+  index = @floor.index_of(cell)
+  if @ranges[index] is some(known) { return known }
+
+  range = @work_out_gaps(cell)
+  @ranges[index] = range
+  range
 }
 
 // The same, leaving out those that end before `tick`.
-pub fn Timetable.gaps_from(edit self, cell: Cell, tick: Int) -> (Int, Int) {
-  (start, end) = @gaps_of(cell)
-  (start + @gaps[start..end].partition_point(gap => gap.last < tick), end)
+pub fn Timetable.gaps_from(edit self, cell: Cell, tick: Int) -> GapRange {
+  range = @gaps_of(cell)
+  @without_ended(range, tick)
+}
+
+// Leaves out the gaps that end before `tick`.
+pub fn Timetable.without_ended(self, range: GapRange, tick: Int) -> GapRange {
+  ended = @gaps[range.start..range.end].partition_point(gap => gap.last < tick)
+  GapRange { ..range, start: range.start + u32(ended) }
 }
 
 // Whether a move that ends at `arrival` would cross a robot that's making the opposite move.

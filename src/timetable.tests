@@ -39,14 +39,16 @@ test "a robot's first cell is free once its trip has started" {
 
 test "gaps that have ended are passed over" {
   var table = whole_table(0)
-  expect table.gaps_from(cell_at("2,0"), 4) == (2, 4)
-  expect table.gaps_from(cell_at("2,0"), 5) == (3, 4)
-  expect table.gaps_from(cell_at("4,0"), 1) == (5, 5)
+  expect table.gaps_from(cell_at("2,0"), 4) == GapRange { start: 2, end: 4 }
+  expect table.gaps_from(cell_at("2,0"), 5) == GapRange { start: 3, end: 4 }
+  expect table.gaps_from(cell_at("4,0"), 1) == GapRange { start: 5, end: 5 }
 }
 
 test "only the cells that are asked about are worked out, and each just once" {
   var table = Timetable(with_anns_trip(0), "bob", 1)
-  for _ in 0..2 { expect table.gaps_of(cell_at("2,0")) == (0, 2) }
+  for _ in 0..2 {
+    expect table.gaps_of(cell_at("2,0")) == GapRange { start: 0, end: 2 }
+  }
 
   expect describe(table) == "2:1..4 2:6.."
 }
@@ -61,7 +63,8 @@ test "just outside the focus, neither robots nor shelves count, and beyond that 
 
 test "backward, each cell's gaps come in the other order, and a swap is still a swap" {
   var table = whole_table(0).reversed(10)
-  expect table.gaps_from(cell_at("2,0"), 5) == (1, 2) and table.gaps_of(cell_at("1,0")) == (2, 4)
+  expect table.gaps_from(cell_at("2,0"), 5) == GapRange { start: 1, end: 2 }
+  expect table.gaps_of(cell_at("1,0")) == GapRange { start: 2, end: 4 }
   expect table.gaps.map(gap => (max(gap.first, 0), gap.last)) == [(0, 4), (6, 9), (0, 5), (8, 9)]
   expect is_swap(table.gaps[2], table.gaps[1], 6)
 }
