@@ -88,3 +88,7 @@ pub fn Area.around(cells: [Cell], margin: Int) -> Area {
 pub fn Area.has(self, cell: Cell, border: Int = 0) -> Bool {
   @left - border <= cell.x <= @right + border and @top - border <= cell.y <= @bottom + border
 }
+
+pub fn Area.covers(self, ground: Floor) -> Bool {
+  @left <= 0 and @top <= 0 and @right >= ground.width - 1 and @bottom >= ground.height - 1
+}

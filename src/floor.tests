@@ -24,3 +24,10 @@ test "a step is a wait or a move across an edge, and never a diagonal" {
   there = Cell { x: u16(each(0..4)), y: u16(each(0..4)) }
   expect is_step(here, there) == ["1,1", "0,1", "2,1", "1,0", "1,2"].has("{there}")
 }
+
+test "an area covers a floor only if it has every cell" {
+  ground = parse("...\n...")
+  (x, y, margin): (u16, u16, Int) = (each(0, 1, 2), each(0, 1), each(0, 1, 2))
+  area = Area.around([Cell { x, y }], margin)
+  expect area.covers(ground) == (area.has(Cell { x: 0, y: 0 }) and area.has(Cell { x: 2, y: 1 }))
+}

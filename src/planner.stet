@@ -9,6 +9,14 @@
 // trip sooner, going by when the stops and the goal are free. Otherwise a robot that has to wait
 // for one of those would search all of the floor that it could reach meanwhile, on every leg.
 //
+// A robot that has to wait for a way through could also go a long way meanwhile. So a search looks
+// nearby first, with a free lane in place of the rest of the floor. If its best path takes that
+// lane, it looks further afield.
+//
+// A robot shouldn't wait in a station if it could wait at home. So if the path does, a second
+// search goes backward in time, from the goal, to find the latest departure that arrives as soon.
+// A third plans the trip from then.
+//
 // It only proposes a route. `Fleet.grant` decides whether that's safe.
 import ./fleet { Fleet }
 import ./floor { Area, Cell }
@@ -16,9 +24,35 @@ import ./route { Route, Stop, Tick, max_trip_ticks }
 import ./timetable { GapRange, Timetable, end_of_time }
 
 // How far from the trip's own cells a search looks at first, and how many gaps it may come to
-// before it turns to the whole floor instead. These change only how long it takes.
+// before it turns to the whole floor instead. These don't change how soon the trip arrives.
 const first_margin = 16
 const max_gaps_nearby = 100_000
+
+// Each wider search begins afresh, so the margin grows fourfold to keep them few. One is added so
+// that a margin of 0 grows too.
+fn widened(margin: Int) -> Int { 4 * (margin + 1) }
+
+// What a search looks for: a way from `origin` through the stops to `goal`, which leaves no earlier
+// than `start`, and arrives by `deadline`.
+data Itinerary { origin: Cell, stops: List<Stop>, goal: Cell, start: Int, deadline: Int }
+
+fn Itinerary.cells(self) -> List<Cell> { [@origin, @goal] + @stops.map(stop => stop.cell) }
+
+// The way back, for a timetable that's reversed from the deadline.
+fn Itinerary.reversed(self) -> Itinerary {
+  Itinerary {
+    origin: @goal,
+    stops: @stops.reversed(),
+    goal: @origin,
+    start: 0,
+    deadline: @deadline - @start,
+  }
+}
+
+type Outcome =
+  | found(Route)
+  | no_path
+  | too_large  // The search came to too many gaps, and was given up.
 
 // A gap, on one leg of the trip.
 data Place { gap: Int, leg: Int }
@@ -49,6 +83,10 @@ fn Frontier.new(edit table: Timetable, stops: [Stop], goal: Cell) -> Frontier {
 }
 
 fn Frontier.number_of(self, place: Place) -> Int { place.gap * @legs.size + place.leg }
+
+fn Frontier.place_of(self, number: Int) -> Place {
+  Place { gap: number / @legs.size, leg: number % @legs.size }
+}
 
 fn Frontier.entry(self, place: Place) -> Entry { @entries.get(@number_of(place)) else Entry {} }
 
@@ -149,28 +187,22 @@ fn Frontier.go_on_from(edit self, edit table: Timetable, place: Place, since: In
   has_ended_leg
 }
 
-// Searches from `origin` at `start`. Returns the soonest arrival, if there's one by `deadline`. It
-// stops early, with none, once the timetable has more than `max_gaps`.
-fn Frontier.search(
-  edit self,
-  edit table: Timetable,
-  origin: Cell,
-  start: Int,
-  deadline: Int,
-  max_gaps: Int,
-) -> Int? {
-  gap = table.gaps_from(origin, start).start
-  _ = @offer(table, Place { gap, leg: 0 }, Entry { tick: start })
+// Gives up once the timetable has more than `max_gaps`.
+fn Frontier.search(edit self, edit table: Timetable, wanted: Itinerary, max_gaps: Int) -> Outcome {
+  gap = table.gaps_from(wanted.origin, wanted.start).start
+  _ = @offer(table, Place { gap, leg: 0 }, Entry { tick: wanted.start })
   while table.gaps.size <= max_gaps {
     arrival = @entry(@last_place()).tick
-    leg = @best_leg(table, min(arrival, deadline + 1)) else {
-      return if arrival <= deadline { arrival } else { none }
+    leg = @best_leg(table, min(arrival, wanted.deadline + 1)) else {
+      if arrival > wanted.deadline { return :no_path }
+      path = @trace_back(table).with_stops(wanted.stops) else panic("the path serves every stop")
+      return :found(path)
     }
 
     @advance(edit table, leg)
   }
 
-  none
+  :too_large
 }
 
 // Spells out the way to the goal, with a cell for each tick. A wait before the first move isn't
@@ -178,12 +210,13 @@ fn Frontier.search(
 fn Frontier.trace_back(self, table: Timetable) -> Route {
   var entry = @entry(@last_place()), first_wait = 0
   var cells: List<Cell> = [table.gaps[@last_place().gap].cell]
-  while entry.from is some(previous) {
-    cell = table.gaps[previous / @legs.size].cell
-    ticks = entry.tick - @entries[previous].tick
+  while entry.from is some(number) {
+    place = @place_of(number)
+    (cell, previous) = (table.gaps[place.gap].cell, @entry(place))
+    ticks = entry.tick - previous.tick
     if cell != cells.last() { first_wait = ticks - 1 }  // The first move is the last to be traced.
     cells.grow_by(ticks, cell)
-    entry = @entries[previous]
+    entry = previous
   }
 
   cells.truncate(cells.size - first_wait)
@@ -191,40 +224,39 @@ fn Frontier.trace_back(self, table: Timetable) -> Route {
   Route(entry.tick + first_wait, cells)
 }
 
-// A robot that has to wait for a way through could go a long way meanwhile. So this looks only
-// nearby, and then further afield for as long as the best path is one that leaves that area.
-fn soonest_path(
-  edit table: Timetable,
-  origin: Cell,
-  stops: [Stop],
-  goal: Cell,
-  start: Int,
-  deadline: Int,
-  margin: Int,
-) -> Route? {
-  own_cells = [origin, goal] + stops.map(stop => stop.cell)
+// In heavy traffic, the lane around the area may open far more gaps than the robot could reach. So
+// this search has a limit.
+fn search_nearby(edit table: Timetable, wanted: Itinerary, area: Area) -> Outcome {
+  table.focus_on(area)
+  var frontier = Frontier(edit table, wanted.stops, wanted.goal)
+  frontier.search(edit table, wanted, max_gaps_nearby)
+}
+
+fn search_whole_floor(edit table: Timetable, wanted: Itinerary) -> Route? {
+  table.focus_on(none)
+  var frontier = Frontier(edit table, wanted.stops, wanted.goal)
+  match frontier.search(edit table, wanted, max_gaps: Int.max_value()) {
+    :found(path) => path
+    :no_path => none
+    :too_large => panic("this search has no limit")
+  }
+}
+
+// Looks within `margin` of the trip's own cells, and further afield if the best path leaves there.
+fn soonest_path(edit table: Timetable, wanted: Itinerary, margin: Int) -> Route? {
   var reach = margin
   loop {
-    area = Area.around(own_cells, reach)
-    table.focus_on(area)
-    var frontier = Frontier(edit table, stops, goal)
-    max_gaps = if reach < floor.max_side { max_gaps_nearby } else { Int.max_value() }
-    if frontier.search(edit table, origin, start, deadline, max_gaps) is none {
-      if table.gaps.size <= max_gaps { return none }
-
-      // In heavy traffic, the lane around the area may open far more gaps than the robot could
-      // reach.
-      reach = floor.max_side
-      continue
+    area = Area.around(wanted.cells(), reach)
+    if area.covers(table.floor) { break }
+    match search_nearby(edit table, wanted, area) {
+      :found(path) if path.cells.all(cell => area.has(cell)) => return path
+      :found(_) => reach = widened(reach)
+      :no_path => return none
+      :too_large => break
     }
-
-    path = frontier.trace_back(table)
-    if path.cells.all(cell => area.has(cell)) {
-      return path.with_stops(stops) else panic("the path serves every stop")
-    }
-
-    reach = 4 * (reach + 1)
   }
+
+  search_whole_floor(edit table, wanted)
 }
 
 // Whether other robots leave no time for one of the stays, or one of them keeps the goal.
@@ -254,6 +286,14 @@ fn waits_at_stop(path: Route) -> Bool {
   false
 }
 
+// The latest departure that meets the deadline is the soonest way back home, with time reversed.
+fn latest_departure(table: Timetable, wanted: Itinerary, margin: Int) -> Int {
+  var backward = table.reversed(wanted.deadline)
+  way_back = soonest_path(edit backward, wanted.reversed(), margin)
+    else panic("the early path can be driven backward")
+  wanted.deadline - way_back.arrival()
+}
+
 // Plans for a parked robot, which may depart at `earliest` or later. It serves the stops in order,
 // and then stays at `goal`. It's put off only if it would otherwise wait in a station, since a
 // robot that hasn't set off blocks its aisle.
@@ -271,22 +311,11 @@ pub fn plan(
   if needs_taken_cell(edit table, stops, goal) { return none }
 
   origin = fleet.routes[robot].goal()
-  early =
-    try soonest_path(edit table, origin, stops, goal, earliest, earliest + max_trip_ticks, margin)
+  wanted = Itinerary { origin, stops, goal, start: earliest, deadline: earliest + max_trip_ticks }
+  early = try soonest_path(edit table, wanted, margin)
   if not waits_at_stop(early) { return early }
 
-  // The latest departure that arrives as soon is the soonest way back home, with time reversed.
-  arrival = early.arrival()
-  var backward = table.reversed(arrival)
-  way_back = soonest_path(
-    edit backward,
-    goal,
-    stops.reversed(),
-    origin,
-    0,
-    arrival - early.depart,
-    margin,
-  ) else panic("the early path can be driven backward")
-  soonest_path(edit table, origin, stops, goal, arrival - way_back.arrival(), arrival, margin)
-    else panic("the way back can be driven forward")
+  as_soon = Itinerary { ..wanted, start: early.depart, deadline: early.arrival() }
+  put_off = Itinerary { ..as_soon, start: latest_departure(table, as_soon, margin) }
+  soonest_path(edit table, put_off, margin) else panic("the way back can be driven forward")
 }

@@ -31,6 +31,19 @@ test "a search that's too large to keep nearby still finds its route" {
   expect plan(fleet, "ann", [], cell_at("511,0"), 1, margin: 500)?.arrival() == 1 + 3 * 511
 }
 
+test "a search tells having no path from growing too large" {
+  (drawing, max_gaps, outcome): (Str, Int, Outcome) = each(
+    (".....", 5, :found(trip(1, "0,0 1,0 2,0 3,0 4,0"))),
+    ("...#.", 5, :no_path),
+    (".....", 3, :too_large),
+  )
+  (origin, goal) = (cell_at("0,0"), cell_at("4,0"))
+  var table = Timetable(fleet_on(drawing, "0,0"), "ann", 1)
+  var frontier = Frontier(edit table, [], goal)
+  wanted = Itinerary { origin, stops: [], goal, start: 1, deadline: 9 }
+  expect frontier.search(edit table, wanted, max_gaps) == outcome
+}
+
 test "a robot that's at its goal already doesn't move" {
   expect plan(fleet_on("..", "0,0"), "ann", [], cell_at("0,0"), 3) == trip(3, "0,0")
 }
@@ -179,15 +192,9 @@ test "on crowded floors, plans can be granted, and are as soon as the plain sear
 
       // Any other trip is left as the first search found it.
       var table = Timetable(fleet, robot, earliest)
-      early = soonest_path(
-        edit table,
-        proposal.origin(),
-        stops,
-        goal,
-        earliest,
-        proposal.arrival(),
-        margin,
-      )
+      origin = proposal.origin()
+      wanted = Itinerary { origin, stops, goal, start: earliest, deadline: proposal.arrival() }
+      early = soonest_path(edit table, wanted, margin)
       expect early is some(first) and (first == proposal or idles_in_station(first))
 
       expect fleet.grant(robot, proposal) is :granted

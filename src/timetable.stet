@@ -126,8 +126,9 @@ pub fn Timetable.reversed(self, end: Int) -> Timetable {
 }
 
 // From now on, all that's outside the area is replaced by a lane around it that's always free. A
-// robot in the lane can keep level with one that drives outside, so no trip gets any slower.
-pub fn Timetable.focus_on(edit self, area: Area) {
+// robot in the lane can keep level with one that drives outside, so no trip gets any slower. With
+// no area, the whole floor counts again.
+pub fn Timetable.focus_on(edit self, area: Area?) {
   @focus = area
   @gaps.clear()
   @ranges.fill(none)
