@@ -12,6 +12,7 @@ import ./fleet {
   Fleet, delay_collides, fits, is_free, is_upset, max_robots, only_delays, only_reserves,
 }
 import ./floor { Cell }
+import ./planner
 import ./protocol { Answer, Call, Command, Reply }
 import ./refusal { Refusal }
 import ./route { Route, Stop, Tick, delayed_length, position, serves_at_earliest_ticks }
@@ -67,6 +68,11 @@ pub data SearchId { robot: Text, serial: Int }
 
 // One attempt at a search.
 pub data Job { search: SearchId, fleet: Fleet, stops: List<Stop>, goal: Cell, earliest: Tick }
+
+// This can take seconds, so the server calls it on a helper thread.
+pub fn Job.plan(self) -> Route? {
+  planner.plan(@fleet, @search.robot, @stops, @goal, @earliest)
+}
 
 // Whether the plan could have been granted if nothing had changed during the attempt.
 fn Job.allows(self, plan: Route) -> Bool {

@@ -4,7 +4,6 @@ import sim
 import tasks
 import ./helpers { cell_at, stops_at, trip }
 import ./plain_search { soonest_arrival }
-import ./planner
 
 fn Dispatcher.replies(edit self) -> Text { @take_replies().map(reply => reply.text()).join("") }
 
@@ -16,8 +15,24 @@ fn Dispatcher.call(edit self, line: Str) -> Text {
 fn Dispatcher.start(edit self) -> Job { @next_job() else panic("no search is waiting") }
 
 fn Dispatcher.complete(edit self, job: Job) -> Text {
-  @finish(job, planner.plan(job.fleet, job.search.robot, job.stops, job.goal, job.earliest))
+  @finish(job, job.plan())
   @replies()
+}
+
+// Plays an attempt during which the controller makes these calls. Returns the search's answer.
+fn Dispatcher.attempt_during(edit self, calls: Str) -> Text {
+  job = @start()
+  for call in calls.split(';') { expect not @call("c {call}").contains("ERR") }
+
+  @complete(job)
+}
+
+// Asks for a trip, which has to be granted at its first attempt. Returns its departure and path.
+fn Dispatcher.book(edit self, robot: Str, trip: Str) -> Text {
+  expect @call("b TRIP {robot} {trip}") == ""
+  answer = @complete(@start())
+  expect answer.starts_with("b TRIP {robot} ") and answer.ends_with("\n")
+  answer.trim_prefix("b TRIP {robot} ").trim_suffix("\n")
 }
 
 // Two aisles that cross, with Ann at the left end of one and Bob at the top of the other.
@@ -68,8 +83,7 @@ test "a search that found no path tries again if the way was cleared meanwhile" 
 
 test "a search that found no path by looking ahead tries the departures that it skipped" {
   var dispatcher = crossing()
-  expect dispatcher.call("b TRIP bob 1,1 3") == ""
-  expect dispatcher.complete(dispatcher.start()) == "b TRIP bob 3 1,0 1,1\n"
+  expect dispatcher.book("bob", "1,1 3") == "3 1,0 1,1"
 
   expect dispatcher.call("a TRIP ann 2,1") == ""
   late = dispatcher.start()
@@ -100,14 +114,12 @@ test "robots that keep setting off don't put off a no_path forever" {
   expect dispatcher.call("p PARK cy 2,1") + dispatcher.call("a TRIP ann 2,1") == "p OK\n"
   for lap, goal in ["1,2", "1,0", "1,2"] {
     anns = dispatcher.start()
-    expect dispatcher.call("b TRIP bob {goal}") == ""
-    expect dispatcher.complete(dispatcher.start()).starts_with("b TRIP bob {3 * lap + 1} ")
+    expect dispatcher.book("bob", goal).starts_with("{3 * lap + 1} ")
     expect dispatcher.call("t TICK {3 * lap + 3}") + dispatcher.complete(anns) == "t OK\n"
   }
 
   last_try = dispatcher.start()
-  expect dispatcher.call("b TRIP bob 1,0") == ""
-  expect dispatcher.complete(dispatcher.start()) == "b TRIP bob 10 1,2 1,1 1,0\n"
+  expect dispatcher.book("bob", "1,0") == "10 1,2 1,1 1,0"
   expect dispatcher.call("t TICK 12") + dispatcher.complete(last_try) == "t OK\na ERR no_path\n"
 }
 
@@ -130,8 +142,7 @@ test "a search that has been spoiled three times goes ahead of later ones" {
   // Each time that Ann is planning, Bob quickly takes the crossing at the tick she wants it.
   for _ in 0..3 {
     anns = dispatcher.start()
-    expect dispatcher.call("b TRIP bob 1,2") == ""
-    expect dispatcher.complete(dispatcher.start()) == "b TRIP bob 1 1,0 1,1 1,2\n"
+    expect dispatcher.book("bob", "1,2") == "1 1,0 1,1 1,2"
     expect dispatcher.complete(anns) == ""
     expect dispatcher.call("r RELEASE bob") == "r OK\n"
   }
@@ -239,8 +250,7 @@ test "a canceled search's result isn't taken for that of the robot's next search
 
 test "a cancel that comes after the grant leaves the trip, which can then be given back" {
   var dispatcher = crossing()
-  expect dispatcher.call("a TRIP ann 1,1") == ""
-  expect dispatcher.complete(dispatcher.start()) == "a TRIP ann 1 0,1 1,1\n"
+  expect dispatcher.book("ann", "1,1") == "1 0,1 1,1"
   expect dispatcher.call("c CANCEL ann") == "c ERR no_search\n"
   expect dispatcher.call("c CANCEL cy") == "c ERR unknown_robot\n"
   expect dispatcher.call("r RELEASE ann") == "r OK\n"
@@ -251,7 +261,7 @@ test "hanging up cancels the searches and drops unsent replies, but keeps the tr
   expect dispatcher.call("a TRIP ann 2,1") + dispatcher.call("b TRIP bob 1,2") == ""
   anns = dispatcher.start()
   bobs = dispatcher.start()
-  dispatcher.finish(anns, planner.plan(anns.fleet, "ann", anns.stops, anns.goal, anns.earliest))
+  dispatcher.finish(anns, anns.plan())
 
   dispatcher.hang_up()
   expect dispatcher.complete(bobs) == "" and dispatcher.next_job() is none
@@ -283,8 +293,7 @@ test "a plan that's late is made again with all its stops" {
 
 test "a trip has started once its first stay has, even if the robot hasn't moved" {
   var dispatcher = crossing()
-  expect dispatcher.call("a TRIP ann 0,1:2 0,1") == ""
-  expect dispatcher.complete(dispatcher.start()) == "a TRIP ann 1 0,1 0,1 0,1 STOPS 1\n"
+  expect dispatcher.book("ann", "0,1:2 0,1") == "1 0,1 0,1 0,1 STOPS 1"
   expect dispatcher.call("t TICK {each(1, 2)}") == "t OK\n"
   expect dispatcher.call("r RELEASE ann") == "r ERR started\n"
   expect dispatcher.call("r REMOVE ann") == "r ERR busy\n"
@@ -327,8 +336,7 @@ test "a robot whose search is open has no trip to delay, and its search goes on"
 
 test "a delay upsets a plan that was made around the trip as it was" {
   var dispatcher = crossing()
-  expect dispatcher.call("a TRIP ann 2,1") == ""
-  expect dispatcher.complete(dispatcher.start()) == "a TRIP ann 1 0,1 1,1 2,1\n"
+  expect dispatcher.book("ann", "2,1") == "1 0,1 1,1 2,1"
   expect dispatcher.call("t TICK 2") + dispatcher.call("b TRIP bob 1,2") == "t OK\n"
   job = dispatcher.start()
   expect dispatcher.call("d DELAY ann 3") == "d TRIP ann 1 0,1 1,1 1,1 1,1 1,1 2,1\n"
@@ -338,8 +346,7 @@ test "a delay upsets a plan that was made around the trip as it was" {
 
 test "a search that found no path tries again if a delay has opened one" {
   var dispatcher = crossing()
-  expect dispatcher.call("b TRIP bob 1,1") == ""
-  expect dispatcher.complete(dispatcher.start()) == "b TRIP bob 1 1,0 1,1\n"
+  expect dispatcher.book("bob", "1,1") == "1 1,0 1,1"
   expect dispatcher.call("a TRIP ann 2,1") == ""
   job = dispatcher.start()
   expect dispatcher.call("d DELAY bob 1") == "d TRIP bob 2 1,0 1,1\n"
@@ -349,34 +356,21 @@ test "a search that found no path tries again if a delay has opened one" {
 
 // ## Results that keep going stale
 
-// Plays an attempt during which the controller makes these calls. Returns the search's answer.
-fn Dispatcher.attempt_during(edit self, calls: Str) -> Text {
-  job = @start()
-  for call in calls.split(';') { expect not @call("c {call}").contains("ERR") }
-
-  @complete(job)
-}
-
-fn Dispatcher.book(edit self, trip: Str) {
-  expect @call("b TRIP {trip}") == "" and @complete(@start()).starts_with("b TRIP ")
-}
-
 test "holding a robot doesn't put off a no_path forever, or hold up other trips" {
   var dispatcher = crossing()
-  dispatcher.book("bob 1,2")
+  expect dispatcher.book("bob", "1,2") == "1 1,0 1,1 1,2"
   expect dispatcher.call("p PARK cy 2,1") + dispatcher.call("a TRIP ann 2,1") == "p OK\n"
   for _ in 0..3 { expect dispatcher.attempt_during("DELAY bob 1") == "" }
 
   last_try = dispatcher.start()
-  expect dispatcher.call("c TRIP cy 2,1 9") == ""
-  expect dispatcher.complete(dispatcher.start()) == "c TRIP cy 9 2,1\n"
+  expect dispatcher.book("cy", "2,1 9") == "9 2,1"
   expect dispatcher.call("d DELAY bob 1").starts_with("d TRIP ")
   expect dispatcher.complete(last_try) == "a ERR no_path\n"
 }
 
 test "a search whose plans keep being upset by delays gets try_again, and may ask again" {
   var dispatcher = crossing()
-  dispatcher.book("bob 1,1:5 1,2")
+  expect dispatcher.book("bob", "1,1:5 1,2") == "1 1,0 {"1,1 ".repeat(6)}1,2 STOPS 2"
   expect dispatcher.call("t TICK 2") + dispatcher.call("a TRIP ann 2,1") == "t OK\n"
   for _ in 0..3 { expect dispatcher.attempt_during("DELAY bob 1") == "" }
 
@@ -402,7 +396,7 @@ test "a search whose plans keep being upset by robots that are parked gets try_a
 // late, looks further ahead, finds nothing, and begins again, and the delays keep that so.
 test "a search that's late and looks too far ahead by turns is answered" {
   var dispatcher = crossing()
-  dispatcher.book("bob 1,1 2")
+  expect dispatcher.book("bob", "1,1 2") == "2 1,0 1,1"
   expect dispatcher.call("a TRIP ann 2,1") == ""
   answers = [1, 2, 3, 4].map(tick => {
     expect dispatcher.attempt_during("DELAY bob 1; TICK {tick}") == ""
@@ -414,7 +408,7 @@ test "a search that's late and looks too far ahead by turns is answered" {
 
 test "a search that's only late never gets try_again, however often it looks too far ahead" {
   var dispatcher = crossing()
-  dispatcher.book("bob 1,1 122")
+  expect dispatcher.book("bob", "1,1 122") == "122 1,0 1,1"
   expect dispatcher.call("a TRIP ann 2,1") == ""
 
   // Ann has to leave by tick 121. The ticks slow down as that nears, so she looks past it six
@@ -721,7 +715,7 @@ fn Controller.expect_end(
     return
   }
 
-  plan = planner.plan(job.fleet, robot, job.stops, job.goal, job.earliest)
+  plan = job.plan()
   cells = open_cells.words().map(cell_at)
   expect plan?.arrival()
     == soonest_arrival(job.fleet, robot, cells, job.stops, job.goal, job.earliest)

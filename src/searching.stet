@@ -3,7 +3,6 @@ import cores
 import shared_state
 import tasks
 import ./dispatcher { Job, SearchId }
-import ./planner
 import ./route { Route }
 import ./warehouse { Warehouse, updated }
 
@@ -21,10 +20,7 @@ pub data HelperThreads {}
 
 pub HelperThreads is Planning {
   fn plan(self, job: Job) -> Planning.plan {
-    outcome = cores.compute(
-      () => planner.plan(job.fleet, job.search.robot, job.stops, job.goal, job.earliest)
-    )
-    if outcome is some(plan) { :ok(plan) } else { :canceled }
+    if cores.compute(() => job.plan()) is some(plan) { :ok(plan) } else { :canceled }
   }
 }
 
