@@ -1,9 +1,8 @@
 // These tests play the searching tasks by hand, so they choose the order in which plans finish.
-import random
+// random_calls.tests does the same at random.
 import sim
 import tasks
-import ./helpers { cell_at, stops_at, trip }
-import ./plain_search { soonest_arrival }
+import ./helpers { stops_at, trip }
 
 fn Dispatcher.replies(edit self) -> Text { @take_replies().map(reply => reply.text()).join("") }
 
@@ -34,6 +33,11 @@ fn Dispatcher.book(edit self, robot: Str, trip: Str) -> Text {
   expect answer.starts_with("b TRIP {robot} ") and answer.ends_with("\n")
   answer.trim_prefix("b TRIP {robot} ").trim_suffix("\n")
 }
+
+// These are for random_calls.tests, which can't see this file's methods or the private fields.
+pub fn make_call(edit dispatcher: Dispatcher, line: Str) -> Text { dispatcher.call(line) }
+pub fn replies_of(edit dispatcher: Dispatcher) -> Text { dispatcher.replies() }
+pub fn fleet_of(dispatcher: Dispatcher) -> Fleet { dispatcher.fleet }
 
 // Two aisles that cross, with Ann at the left end of one and Bob at the top of the other.
 fn crossing() -> Dispatcher {
@@ -441,394 +445,4 @@ test "a search that's only spoiled, and not upset, never gets try_again" {
   }
 
   expect dispatcher.complete(dispatcher.start()).starts_with("a TRIP r7 ")
-}
-
-// ## Random calls, each of whose replies is worked out from what the controller has been told
-
-const drawing = "....\n.#..\n...."
-const open_cells = "0,0 1,0 2,0 3,0 0,1 2,1 3,1 0,2 1,2 2,2 3,2"
-
-// The cells are as the replies spell them. A parked robot has one, and departed at tick 0.
-data Told {
-  depart: Int,
-  cells: List<Text>,
-  stops: List<Stop> = [],
-  stop_ticks: List<Int> = [],
-  is_as_granted: Bool = false,
-}
-
-fn Told.at(self, tick: Int) -> Str { @cells[(tick - @depart).clamp(0, @cells.size - 1)] }
-fn Told.arrival(self) -> Int { @depart + @cells.size - 1 }
-
-fn Told.text(self) -> Text {
-  stops = if @stop_ticks.is_empty() { "" } else { " STOPS" }
-  "{@depart} {@cells.join(" ")}{stops}{@stop_ticks.map(tick => " {tick}").join("")}"
-}
-
-// Finds the earliest tick for each stop, and returns the tick at which the last stay is over.
-fn Told.find_stop_ticks(edit self) -> Int {
-  @stop_ticks.clear()
-  var tick = @depart
-  for stop in @stops {
-    while not every during in tick..tick + stop.stay + 1 { @at(during) == "{stop.cell}" } {
-      expect tick < @arrival()
-      tick += 1
-    }
-
-    @stop_ticks.push(tick)
-    tick += stop.stay
-  }
-
-  expect tick <= @arrival()
-  tick
-}
-
-fn Told.delayed(self, now: Int, ticks: Int) -> Told {
-  var later = Told { ..self, is_as_granted: false }
-  for _ in 0..ticks {
-    if now < @depart { later.depart += 1 } else { later.cells.insert(now - @depart, @at(now)) }
-  }
-
-  later.stop_ticks = @stop_ticks.map(tick => if tick <= now { tick } else { tick + ticks })
-  for i, stop in @stops {
-    tick = later.stop_ticks[i]
-    expect every during in tick..tick + stop.stay + 1 { later.at(during) == "{stop.cell}" }
-  }
-
-  later
-}
-
-// A TRIP call that hasn't been answered.
-data Asked {
-  tag: Text,
-  stops: List<Stop>,
-  goal: Text,
-  not_before: Int,
-  upsets_left: Int = 3,
-  has_room_been_made: Bool = false,
-}
-
-type Controller {
-  now: Int = 0,
-  robots: Map<Text, Told> = Map(),
-  unanswered: Map<Text, Asked> = Map(),  // by robot
-}
-
-fn Controller.is_due_in(self, told: Told, cell: Str) -> Bool {
-  any tick in @now..max(@now, told.arrival()) + 1 { told.at(tick) == cell }
-}
-
-fn Controller.is_busy(self, robot: Str) -> Bool {
-  @unanswered.has(robot) or @now < @robots[robot].arrival()
-}
-
-fn number(word: Str) -> Int { word.to_int() else panic("that isn't a number") }
-
-fn Controller.refusal(self, words: [Str]) -> Str? {
-  match words {
-    ["PARK", robot, _] if @robots.has(robot) => "name_taken"
-    ["PARK", _, cell] if not open_cells.words().has(cell) => "not_floor"
-    ["PARK", _, cell] if @robots.any((_, told) => @is_due_in(told, cell)) => "reserved"
-    ["PARK", ..] => none
-    ["TICK", tick] if number(tick) < @now => "past_tick"
-    ["TICK", _] => none
-    [_, robot, ..] if not @robots.has(robot) => "unknown_robot"
-    ["REMOVE" | "TRIP", robot, ..] if @is_busy(robot) => "busy"
-    ["TRIP", ..] if words.count(word => word.has(':')) > 8 => "too_many_stops"
-    ["TRIP", ..]
-      if words.any(word => word.has(',') and not open_cells.words().has(word.cut(':').0)) =>
-        "not_floor"
-    ["CANCEL", robot] if not @unanswered.has(robot) => "no_search"
-    ["RELEASE", robot] if @now >= @robots[robot].arrival() => "no_trip"
-    ["RELEASE", robot] if @now >= @robots[robot].depart => "started"
-    ["DELAY", robot, ticks] => @delay_refusal(robot, number(ticks))
-    else => none
-  }
-}
-
-fn Controller.delay_refusal(self, robot: Str, ticks: Int) -> Str? {
-  told = @robots[robot]
-  if @unanswered.has(robot) or @now >= told.arrival() { return "no_trip" }
-  if @now >= told.depart and told.arrival() + ticks - told.depart > 10_000 { return "too_long" }
-  if @is_blocked(robot, told.delayed(@now, ticks)) { "reserved" } else { none }
-}
-
-fn Controller.makes_room(self, words: [Str]) -> Bool {
-  match words {
-    ["REMOVE" | "RELEASE" | "DELAY", ..] => true
-    ["TICK", tick] => @robots.any((_, told) => @now < told.depart <= number(tick))
-    else => false
-  }
-}
-
-// Returns the replies that a call should get at once.
-fn Controller.call(edit self, tag: Str, call: Str) -> Text {
-  words = call.words().list()
-  if @refusal(words) is some(reason) { return "{tag} ERR {reason}\n" }
-
-  if @makes_room(words) {
-    for _, edit asked in @unanswered { asked.has_room_been_made = true }
-  }
-
-  match words {
-    ["PARK", robot, cell] => @robots[robot] = Told { depart: 0, cells: [cell] }
-    ["REMOVE", robot] => @robots.swap_remove(robot)
-    ["TICK", tick] => @now = number(tick)
-    ["RELEASE", robot] => @robots[robot] = Told { depart: 0, cells: [@robots[robot].at(@now)] }
-    ["DELAY", robot, ticks] => {
-      @robots[robot] = @robots[robot].delayed(@now, number(ticks))
-      return "{tag} TRIP {robot} {@robots[robot].text()}\n"
-    }
-    ["CANCEL", robot] => return @answer(robot, "ERR canceled") + "{tag} OK\n"
-    ["TRIP", robot, ..] => {
-      [goal, tick] = words.last_items(2) else panic("that isn't a trip")
-      stops = stops_at(words[2..words.size - 2].join(" "))
-      @unanswered[robot] = Asked { tag, stops, goal, not_before: number(tick) }
-      return ""
-    }
-    else => panic("that isn't a call")
-  }
-
-  "{tag} OK\n"
-}
-
-fn Controller.answer(edit self, robot: Str, answer: Str) -> Text {
-  asked = @unanswered.swap_remove(robot) else panic("a call was answered twice")
-  "{asked.tag} {answer}\n"
-}
-
-// Returns the reply that a finished plan should bring, which is nothing if it's to be made again.
-fn Controller.finish(edit self, robot: Str, found: Route) -> Text {
-  var told = Told { depart: found.depart, cells: found.cells.map(cell => "{cell}") }
-  if @robots.any(
-    (name, other) => name != robot and not other.is_as_granted and @is_in_the_way(other, told)
-  ) {
-    if @unanswered[robot].upsets_left == 0 { return @answer(robot, "ERR try_again") }
-    @unanswered[robot].upsets_left -= 1
-    return ""
-  }
-
-  if told.depart <= @now or @is_blocked(robot, told) { return "" }
-
-  asked = @unanswered[robot]
-  expect told.depart >= asked.not_before
-  expect told.cells[0] == @robots[robot].at(@now) and told.cells.last() == asked.goal
-  told.stops = asked.stops
-  told.is_as_granted = true
-
-  // The trip lasts no longer than it has to.
-  (served, arrival) = (told.find_stop_ticks(), told.arrival())
-  expect served == arrival or told.at(arrival - 1) != told.at(arrival)
-  @robots[robot] = told
-  @answer(robot, "TRIP {robot} {told.text()}")
-}
-
-fn Controller.is_blocked(self, robot: Str, plan: Told) -> Bool {
-  @robots.any((name, other) => name != robot and @is_in_the_way(other, plan))
-}
-
-fn Controller.is_in_the_way(self, other: Told, plan: Told) -> Bool {
-  @would_collide(plan, other)
-    or (@now < plan.depart and @is_due_in(other, plan.cells[0]))
-    or (@now < other.depart and @is_due_in(plan, other.cells[0]))
-}
-
-fn Controller.would_collide(self, a: Told, b: Told) -> Bool {
-  any tick in @now..max(@now, max(a.arrival(), b.arrival())) + 1 {
-    a.at(tick) == b.at(tick) or (a.at(tick) == b.at(tick + 1) and b.at(tick) == a.at(tick + 1))
-  }
-}
-
-fn Controller.expect_no_collisions(self) {
-  all_still = @robots.map((_, told) => told.depart + told.cells.size).max() else 0
-  for name, a in @robots {
-    for other_name, b in @robots {
-      if name >= other_name { continue }
-      for tick in @now..=max(@now, all_still) {
-        expect a.at(tick) != b.at(tick)
-        expect a.at(tick) != b.at(tick + 1) or b.at(tick) != a.at(tick + 1)
-      }
-    }
-  }
-}
-
-fn Controller.expected_status(self) -> Text {
-  lines = @robots.keys().sorted().map(robot => {
-    told = @robots[robot]
-    if @now < told.depart + told.cells.size - 1 {
-      "s TRIP {robot} {told.text()}\n"
-    } else {
-      "s PARKED {robot} {told.at(@now)}\n"
-    }
-  })
-
-  lines.join("") + "s OK {@now}\n"
-}
-
-// A search that found nothing may start over, unless the attempt would be just the same. On its
-// last try, no_path need only have been true when the attempt began.
-fn Controller.expect_no_path_only_if_true(edit self, fleet: Fleet, job: Job, replies: Str) {
-  robot = job.search.robot
-  Asked { stops, not_before, upsets_left, has_room_been_made, .. } = copy @unanswered[robot]
-  soonest = max(not_before, @now + 1)
-  may_be_stale = job.fleet != fleet or job.earliest != soonest
-  is_last_try = upsets_left == 0 and has_room_been_made
-  if replies == "" {
-    expect may_be_stale and not is_last_try
-    if has_room_been_made { @unanswered[robot].upsets_left -= 1 }
-  } else if is_last_try and job.earliest == max(not_before, job.fleet.now + 1) {
-    expect replies == @answer(robot, "ERR no_path")
-  } else if replies.ends_with(" try_again\n") {
-    expect may_be_stale and is_last_try and replies == @answer(robot, "ERR try_again")
-  } else {
-    expect replies == @answer(robot, "ERR no_path")
-    expect soonest_arrival(fleet, robot, open_cells.words().map(cell_at), stops, job.goal, soonest)
-      is none
-  }
-}
-
-// ## Shifts of random calls
-
-// A dispatcher and the model, which are given the same calls, and have to agree on each reply.
-type Shift { dispatcher: Dispatcher, controller: Controller = Controller {}, next_tag: Int = 0 }
-
-fn Shift.new() -> Shift {
-  Shift { dispatcher: Dispatcher(Fleet(floor.parse(drawing))) }
-}
-
-fn Shift.call(edit self, call: Str) {
-  @next_tag += 1
-  expect @dispatcher.call("{@next_tag} {call}") == @controller.call("{@next_tag}", call)
-}
-
-fn Shift.hang_up(edit self) {
-  @dispatcher.hang_up()
-  @controller.unanswered.clear()
-}
-
-// A job that's running, and the tag of the call that it was started for.
-data Attempt { job: Job, tag: Text }
-
-fn Shift.next_attempt(edit self) -> Attempt? {
-  job = try @dispatcher.next_job()
-  Attempt { job, tag: @controller.unanswered[job.search.robot].tag }
-}
-
-// Whether the attempt's call is still to be answered.
-fn Shift.is_wanted(self, attempt: Attempt) -> Bool {
-  @controller.unanswered.get(attempt.job.search.robot)?.tag == attempt.tag
-}
-
-fn Shift.finish(edit self, attempt: Attempt) {
-  job = attempt.job
-  robot = job.search.robot
-  plan = job.plan()
-  cells = open_cells.words().map(cell_at)
-  expect plan?.arrival()
-    == soonest_arrival(job.fleet, robot, cells, job.stops, job.goal, job.earliest)
-
-  @dispatcher.finish(job, plan)
-  replies = @dispatcher.replies()
-  if not @is_wanted(attempt) {
-    expect replies == ""
-  } else if plan is some(found) {
-    expect replies == @controller.finish(robot, found)
-  } else {
-    @controller.expect_no_path_only_if_true(@dispatcher.fleet, job, replies)
-  }
-}
-
-fn Shift.abandon(edit self, attempt: Attempt) {
-  search = attempt.job.search
-  @dispatcher.abandon(search)
-  expect @dispatcher.replies()
-    == if @is_wanted(attempt) { @controller.answer(search.robot, "ERR search_failed") } else { "" }
-}
-
-// Half of the trips have no stops, and a few have too many.
-fn random_stops(edit rng: random.Rng) -> Text {
-  count = [0, 0, 0, 0, 0, 0, 1, 1, 2, 3, 8, 9][rng.below(12)]
-  List.filled_by(count, _ => "{random_cell(edit rng)}:{rng.below(3)} ").join("")
-}
-
-fn random_cell(edit rng: random.Rng) -> Text { "{rng.below(4)},{rng.below(3)}" }
-
-fn Shift.random_call(self, edit rng: random.Rng) -> Text {
-  (robot, cell, now) = ("r{rng.below(4)}", random_cell(edit rng), @controller.now)
-  match rng.below(23) {
-    0..=2 => "PARK {robot} {cell}"
-    3 => "REMOVE {robot}"
-    4..=5 => "TICK {now + 1}"
-    6 => "TICK {max(now - 1 + rng.below(4), 0)}"
-    7 => "CANCEL {robot}"
-    8 => "RELEASE {robot}"
-    9..=14 => {
-      // A trip that has started is sometimes held for too long.
-      has_started = @controller.robots.get(robot) is some(told) and now >= told.depart
-      "DELAY {robot} {if has_started and rng.below(8) == 0 { 10_000 } else { 1 + rng.below(3) }}"
-    }
-    else => "TRIP {robot} {random_stops(edit rng)}{cell} {now + rng.below(3)}"
-  }
-}
-
-test "however plans finish, robots never collide, and each call gets its one answer" (seed: u32) {
-  var rng = random.new(seed), shift = Shift(), running = List<Attempt>()
-  for _ in 0..140 {
-    shift.call(shift.random_call(edit rng))
-    if shift.next_attempt() is some(attempt) { running.push(attempt) }
-    if rng.below(5) < running.size {
-      attempt = running.swap_remove(rng.below(running.size))
-      if rng.below(16) == 0 { shift.abandon(attempt) } else { shift.finish(attempt) }
-    }
-
-    if rng.below(70) == 0 { shift.hang_up() }
-
-    shift.controller.expect_no_collisions()
-    expect shift.dispatcher.call("s STATUS") == shift.controller.expected_status()
-  }
-
-  while (running.pop() else shift.next_attempt()) is some(attempt) { shift.finish(attempt) }
-
-  shift.controller.expect_no_collisions()
-  expect shift.controller.unanswered.is_empty()
-}
-
-// ## A controller whose calls never stop
-
-// Makes a call of any kind, and finishes at once any search that it starts.
-fn Shift.act(edit self, edit rng: random.Rng) {
-  @call(@random_call(edit rng))
-  if @next_attempt() is some(attempt) { @finish(attempt) }
-}
-
-// Finishes the attempt, after calls that make its result stale, if a few tries find any.
-fn Shift.finish_stale(edit self, attempt: Attempt, edit rng: random.Rng) {
-  for tries_left in reverse 0..12 {
-    var tried = self
-    for _ in 0..=rng.below(3) { tried.act(edit rng) }
-
-    tried.finish(attempt)
-    if tried.controller.unanswered.has("slow") or tries_left == 0 {
-      self = tried
-      return
-    }
-  }
-}
-
-test "whatever is called during each of its attempts, a search is answered" (seed: u32) {
-  var rng = random.new(seed), shift = Shift()
-  shift.call("PARK slow 0,0")
-  for _ in 0..15 { shift.act(edit rng) }
-
-  shift.call("TRIP slow {random_stops(edit rng)}{random_cell(edit rng)} 0")
-  var attempts = 0
-  while shift.controller.unanswered.has("slow") {
-    attempt = shift.next_attempt() else panic("it isn't in line")
-    shift.finish_stale(attempt, edit rng)
-
-    // Three may be spoiled. Each of four tries may be late four times, since no more than eight
-    // ticks pass during an attempt.
-    attempts += 1
-    expect attempts <= 3 + 4 * 5
-  }
 }
