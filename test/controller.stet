@@ -58,9 +58,32 @@ pub fn ask_in_time(edit link: Connection, command: Str) -> Text {
   line
 }
 
-pub fn number(word: Str) -> Int { word.to_int() else panic("that isn't a number") }
+fn number(word: Str) -> Int { word.to_int() else panic("that isn't a number") }
 
-pub data Trip { depart: Int, cells: List<Text> }
+pub data Trip { depart: Int, cells: List<Text>, stop_ticks: List<Int> = [] }
+
+// Reads an answer that grants a trip, without its tag.
+pub fn parse_trip(answer: Str) -> Trip {
+  (path, stops) = answer.cut_text(" STOPS ")
+  words = path.words().list()
+  ["TRIP", _, depart, _, ..] = words else panic("no trip: {answer}")
+  Trip {
+    depart: number(depart),
+    cells: words[3..].map(cell => "{cell}"),
+    stop_ticks: (stops else "").words().map(number),
+  }
+}
+
+// Reads the reply to a call whose tag is a number, and returns that number and the trip.
+pub fn parse_numbered_trip(line: Str) -> (Int, Trip) {
+  (tag, answer) = line.cut(' ')
+  trip = parse_trip(answer else panic("that isn't a reply: {line}"))
+  (number(tag), trip)
+}
+
+pub fn Trip.runs_between(self, origin: Str, goal: Str) -> Bool {
+  @cells[0] == origin and @cells.last() == goal
+}
 
 pub fn Trip.arrival(self) -> Int { @depart + @cells.size - 1 }
 pub fn Trip.at(self, tick: Int) -> Str { @cells[(tick - @depart).clamp(0, @cells.size - 1)] }

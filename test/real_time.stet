@@ -4,8 +4,8 @@ import random
 import tasks
 import server/listener { Connection }
 import ./controller {
-  Trip, ask_in_time, call, check_for_collisions, draw, max_robots, number, receive, shelves, side,
-  with_server,
+  Trip, ask_in_time, call, check_for_collisions, draw, max_robots, parse_trip, receive, shelves,
+  side, with_server,
 }
 
 pub fn run() {
@@ -159,12 +159,6 @@ fn ask_at_once(
   List.filled_by(trips.size, i => ticker.answers["{i}"])
 }
 
-fn trip_of(answer: Str) -> Trip {
-  words = answer.cut_text(" STOPS ").0.words().list()
-  ["TRIP", _, depart, ..] = words else panic("no trip: {answer}")
-  Trip { depart: number(depart), cells: words[3..].map(cell => "{cell}") }
-}
-
 // Each errand's goal is due to be crossed at tick 3001.
 fn goals_crossed_later(edit link: Connection, step: Int) {
   fill_floor(edit link)
@@ -180,7 +174,7 @@ fn goals_crossed_later(edit link: Connection, step: Int) {
   call(edit link, "PARK z 300,300")
   trips.push("z 301,300")
   granted =
-    ask_at_once(edit link, trips, Ticker { now: 100, step }, 10s).map(answer => trip_of(answer))
+    ask_at_once(edit link, trips, Ticker { now: 100, step }, 10s).map(answer => parse_trip(answer))
   for errand in granted[..24] {
     if errand.arrival() != 3002 { panic("an errand arrives late") }
 
@@ -209,7 +203,7 @@ fn goals_in_dead_ends(edit link: Connection) {
 
   call(edit link, "TICK 101")
   for answer in ask_at_once(edit link, trips, Ticker { now: 101 }, 10s) {
-    if trip_of(answer).arrival() != 3114 { panic("an errand arrives late") }
+    if parse_trip(answer).arrival() != 3114 { panic("an errand arrives late") }
   }
 }
 
@@ -259,5 +253,5 @@ fn errands_anywhere(edit link: Connection) {
   }
 
   answers = ask_at_once(edit link, trips, Ticker { now: 0 }, 60s)
-  check_for_collisions(answers.map(answer => trip_of(answer)))
+  check_for_collisions(answers.map(answer => parse_trip(answer)))
 }

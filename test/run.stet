@@ -2,8 +2,8 @@
 import random
 import server/listener { Connection }
 import ./controller {
-  Trip, ask_in_time, call, check_for_collisions, demand, draw, max_robots, number, receive, shelves,
-  side, with_server,
+  Trip, ask_in_time, call, check_for_collisions, demand, draw, max_robots, parse_numbered_trip,
+  receive, shelves, side, with_server,
 }
 import ./real_time
 
@@ -44,14 +44,12 @@ fn rush_hour(edit link: Connection) {
       continue
     }
 
-    words = line.words().list()
-    [tag, "TRIP", _, tick, origin, ..] = words else panic("no trip: {line}")
-    i = tag.to_int() else panic("that isn't a tag")
-    depart = tick.to_int() else panic("that isn't a tick")
+    (i, trip) = parse_numbered_trip(line)
     if not answered.add(i) { panic("a call was answered twice") }
-    if depart <= now { panic("a trip departs in the past") }
-    if origin != trips[i].cells[0] or words.last() != goals[i] { panic("a trip has a wrong end") }
-    trips[i] = Trip { depart, cells: words[4..].map(cell => "{cell}") }
+    if trip.depart <= now { panic("a trip departs in the past") }
+    if not trip.runs_between(trips[i].cells[0], goals[i]) { panic("a trip has a wrong end") }
+    if not trip.stop_ticks.is_empty() { panic("a trip has stops that weren't asked for") }
+    trips[i] = trip
     if answered.size % 10 == 0 { link.send("t TICK {answered.size / 10}\n") }
   }
 
@@ -74,7 +72,8 @@ fn corners(edit link: Connection) {
   call(edit link, "PARK b 0,1")
   if ask_in_time(edit link, "TRIP a {laps}0,1") != "c ERR no_path" { panic("the goal is taken") }
 
-  // This goal is free but fenced in, so every leg is searched across the whole floor.
+  // This goal is free but fenced in, so the last leg has to be searched across the whole floor
+  // before the answer is known. That leaves the earlier legs nothing to gain.
   for i, cell in ["8,9", "10,9", "9,8", "9,10"] { call(edit link, "PARK fence{i} {cell}") }
 
   if ask_in_time(edit link, "TRIP a {laps}9,9") != "c ERR no_path" { panic("the goal is shut in") }
@@ -94,16 +93,11 @@ fn stations(edit link: Connection) {
 
   var trips = List<Trip>(), answered = Set<Int>()
   for _ in homes {
-    line = receive(edit link)
-    (path, stops) = line.cut_text(" STOPS ")
-    words = path.words().list()
-    [tag, "TRIP", _, depart, origin, ..] = words else panic("no trip: {line}")
-    i = number(tag)
+    (i, trip) = parse_numbered_trip(receive(edit link))
     if not answered.add(i) { panic("a call was answered twice") }
-    if origin != homes[i] or words.last() != homes[i] { panic("a trip has a wrong end") }
-    trip = Trip { depart: number(depart), cells: words[4..].map(cell => "{cell}") }
+    if not trip.runs_between(homes[i], homes[i]) { panic("a trip has a wrong end") }
 
-    [first, second] = (stops else "").words().map(number) else panic("a trip has the wrong stops")
+    [first, second] = trip.stop_ticks else panic("a trip has the wrong stops")
     if second < first + stay { panic("the stops are out of order") }
     for stayed in 0..=stay {
       if trip.at(first + stayed) != visits[i][0] or trip.at(second + stayed) != visits[i][1] {
