@@ -29,10 +29,29 @@ pub fn run() {
   )
 }
 
-// Keeps time, and collects the answers that come in meanwhile, by tag.
-type Ticker { now: Int, step: Int = 1, answers: Map<Text, Text> = Map() }
+// Keeps time, and collects the answers that come in meanwhile.
+type Ticker {
+  now: Int,
+  step: Int = 1,
+  answers: Map<Text, Text> = Map(),             // by tag
+  deadlines: Map<Text, MonotonicTime> = Map(),  // for the trips that are still to be answered
+}
+
+// Asks for a trip, without waiting for its answer.
+fn Ticker.ask(edit self, edit link: Connection, tag: Str, trip: Str, deadline: MonotonicTime) {
+  link.send("{tag} TRIP {trip}\n")
+  @deadlines[tag] = deadline
+}
+
+fn Ticker.is_waiting(self) -> Bool { not @deadlines.is_empty() }
 
 fn Ticker.tick(edit self, edit link: Connection) {
+  for tag, deadline in @deadlines {
+    if Clock.monotonic() > deadline {
+      panic("call {tag} wasn't answered in time, and {@deadlines.size} are unanswered")
+    }
+  }
+
   link.flush()
   _ = tasks.sleep(100ms)
   @now += @step
@@ -42,6 +61,7 @@ fn Ticker.tick(edit self, edit link: Connection) {
     if line == "t OK" { return }
     (tag, answer) = line.cut(' ')
     @answers[tag] = answer else panic("that isn't a reply: {line}")
+    @deadlines.swap_remove(tag)
   }
 }
 
@@ -50,7 +70,11 @@ fn book(edit link: Connection, trip: Str) {
   if not receive(edit link).starts_with("c TRIP ") { panic("TRIP {trip} wasn't granted") }
 }
 
-// ## A long search, whose results keep going stale
+// ## A long trip, while room is made at every tick
+//
+// These show that a trip twice around the floor, and a short one after it, are answered promptly
+// while a robot is held or others set off. The search ends within about a tick, so it seldom has to
+// start over. Results that keep going stale are tested in src/dispatcher.tests.
 
 const tour = "504,0:10 504,510:10 0,510:10 8,0:10 504,0:10 504,510:10 0,510:10"
 
@@ -61,30 +85,29 @@ fn park_among_shelves(edit link: Connection) {
   }
 }
 
+// Lets a tick go by. If h is held, it's delayed by that tick first.
+fn Ticker.tick_on_tour(edit self, edit link: Connection, is_h_held: Bool) {
+  if not is_h_held { return @tick(edit link) }
+
+  link.send("d DELAY h 1\n")
+  @tick(edit link)
+  if @answers["d"].starts_with("TRIP h ") { return }
+
+  // Once a has booked the station right after h, there's no room for another delay.
+  is_booked = @answers.get("a") is some(answer) and answer.starts_with("TRIP a ")
+  if not is_booked or @answers["d"] != "ERR reserved" { panic("h wasn't held") }
+}
+
 // Asks for a's tour, and five seconds later for b's one move. Returns a's answer.
 fn ask_for_tour(edit link: Connection, ending: Str, is_h_held: Bool) -> Text {
   call(edit link, "TICK 2")
-  var ticker = Ticker { now: 2 }, b_asked: MonotonicTime? = none
-  a_asked = Clock.monotonic()
-  link.send("a TRIP a {tour} {ending}\n")
-  while not ticker.answers.has("a") or not ticker.answers.has("b") {
-    now = Clock.monotonic()
-    if not ticker.answers.has("a") and now - a_asked > 10s { panic("a wasn't answered in 10 s") }
-    if b_asked is some(asked) {
-      if not ticker.answers.has("b") and now - asked > 2s { panic("b wasn't answered in 2 s") }
-    } else if now - a_asked >= 5s {
-      link.send("b TRIP b 1,30\n")
-      b_asked = now
-    }
+  var ticker = Ticker { now: 2 }
+  start = Clock.monotonic()
+  ticker.ask(edit link, "a", "a {tour} {ending}", deadline: start + 10s)
+  while Clock.monotonic() < start + 5s { ticker.tick_on_tour(edit link, is_h_held) }
 
-    if is_h_held { link.send("d DELAY h 1\n") }
-    ticker.tick(edit link)
-    if is_h_held and not ticker.answers["d"].starts_with("TRIP h ") {
-      // Once a has booked the station right after h, there's no room for another delay.
-      is_booked = ticker.answers.get("a") is some(answer) and answer.starts_with("TRIP a ")
-      if not is_booked or ticker.answers["d"] != "ERR reserved" { panic("h wasn't held") }
-    }
-  }
+  ticker.ask(edit link, "b", "b 1,30", deadline: Clock.monotonic() + 2s)
+  while ticker.is_waiting() { ticker.tick_on_tour(edit link, is_h_held) }
 
   if not ticker.answers["b"].ends_with(" 0,30 1,30") { panic("b didn't get its trip") }
   ticker.answers["a"]
@@ -145,32 +168,34 @@ fn ask_at_once(
   limit: Duration,
 ) -> List<Text> {
   start = Clock.monotonic()
-  for i, trip in trips { link.send("{i} TRIP {trip}\n") }
+  for i, trip in trips { ticker.ask(edit link, "{i}", trip, deadline: start + limit) }
 
-  while ticker.answers.size < trips.size {
-    if Clock.monotonic() - start > limit {
-      panic("only {ticker.answers.size} of {trips.size} trips were answered in {limit}")
-    }
-
-    ticker.tick(edit link)
-  }
+  while ticker.is_waiting() { ticker.tick(edit link) }
 
   Console.print("{trips.size} trips were answered in {Clock.monotonic() - start}")
   List.filled_by(trips.size, i => ticker.answers["{i}"])
 }
 
-// Each errand's goal is due to be crossed at tick 3001.
-fn goals_crossed_later(edit link: Connection, step: Int) {
+// Parks robots a and b in each of 24 rows in the middle of the floor, and books a trip for b
+// that takes a's goal for a while. Returns the errands that the a's will ask for.
+fn blocked_errands(
+  edit link: Connection,
+  goal_column: Int,
+  trip_in_row: fn(Int) -> Text,
+) -> List<Text> {
   fill_floor(edit link)
-  var trips = List<Text>()
-  for k in 0..24 {
+  List.filled_by(24, k => {
     y = 210 + 4 * k
     call(edit link, "PARK a{k} 250,{y}")
     call(edit link, "PARK b{k} 260,{y}")
-    book(edit link, "b{k} 262,{y} 3000")
-    trips.push("a{k} {"254,{y}:5 250,{y + 2}:5 ".repeat(4)}261,{y}")
-  }
+    book(edit link, "b{k} {trip_in_row(y)}")
+    "a{k} {"254,{y}:5 250,{y + 2}:5 ".repeat(4)}{goal_column},{y}"
+  })
+}
 
+// Each errand's goal is due to be crossed at tick 3001.
+fn goals_crossed_later(edit link: Connection, step: Int) {
+  var trips = blocked_errands(edit link, goal_column: 261, y => "262,{y} 3000")
   call(edit link, "PARK z 300,300")
   trips.push("z 301,300")
   granted =
@@ -191,16 +216,7 @@ fn dead_ends() -> Text {
 // Another robot works at each errand's goal for 3,000 ticks, and then has to come out first. So
 // the goal is free well before the errand can get there.
 fn goals_in_dead_ends(edit link: Connection) {
-  fill_floor(edit link)
-  var trips = List<Text>()
-  for k in 0..24 {
-    y = 210 + 4 * k
-    call(edit link, "PARK a{k} 250,{y}")
-    call(edit link, "PARK b{k} 260,{y}")
-    book(edit link, "b{k} 264,{y}:3000 260,{y - 1}")
-    trips.push("a{k} {"254,{y}:5 250,{y + 2}:5 ".repeat(4)}264,{y}")
-  }
-
+  trips = blocked_errands(edit link, goal_column: 264, y => "264,{y}:3000 260,{y - 1}")
   call(edit link, "TICK 101")
   for answer in ask_at_once(edit link, trips, Ticker { now: 101 }, 10s) {
     if parse_trip(answer).arrival() != 3114 { panic("an errand arrives late") }
